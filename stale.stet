@@ -2,8 +2,15 @@
 
 pub module
 
+import ./query
+import ./record
 import ./value
 
 pub type Value = value.Value
 pub trait ToValue = value.ToValue
 pub const null: Value = value.null
+pub type Record = record.Record
+pub type Query = query.Query
+pub type Condition = query.Condition
+pub type Comparison = query.Comparison
+pub type SortKey = query.SortKey
