@@ -5,6 +5,7 @@ pub module
 import ./query
 import ./record
 import ./value
+import ./write
 
 pub type Value = value.Value
 pub trait ToValue = value.ToValue
@@ -14,3 +15,4 @@ pub type Query = query.Query
 pub type Condition = query.Condition
 pub type Comparison = query.Comparison
 pub type SortKey = query.SortKey
+pub type Write = write.Write

@@ -1,0 +1,69 @@
+// What a write may have done to one record, as one query sees it.
+
+import ./query { Condition, Query }
+import ./record { Record }
+import ./write { Write }
+
+// A record is "in" if it exists and meets the query's conditions. Each flag is true unless what's
+// known rules that move out, so the less is known, the more are true.
+pub data Moves { stays_out: Bool, enters: Bool, leaves: Bool, stays_in: Bool }
+
+pub data Change {
+  moves: Moves,
+  // The record's id, and those of the query's fields whose values are known if it ends up in.
+  after: Record,
+  // Those of the query's fields that may have changed, if it stayed in.
+  changed: List<Text>,
+}
+
+// Returns none if the write can't have made any difference to the query.
+pub fn change_for(query: Query, write: Write) -> Change? {
+  if query.table != write.table { return none }
+  moves = moves_for(query.conditions, write)
+  if not (moves.enters or moves.leaves or moves.stays_in) { return none }
+  changed = query.fields.filter(field => not write.keeps(field))
+  if not (moves.enters or moves.leaves) and changed.is_empty() { return none }
+
+  var after = Record(write.after.id)
+  for field in query.fields {
+    if write.value_after(field) is some(value) { after.set(field, value) }
+  }
+
+  Change { moves, after, changed }
+}
+
+fn moves_for(conditions: [Condition], write: Write) -> Moves {
+  may_start_in = write.existed != false and conditions.all(each => held(each, write) != false)
+  may_end_in = write.exists != false and conditions.all(each => holds(each, write) != false)
+  if not may_start_in and not may_end_in {
+    return Moves { stays_out: true, enters: false, leaves: false, stays_in: false }
+  }
+
+  starts_in = write.existed == true and conditions.all(each => held(each, write) == true)
+  ends_in = write.exists == true and conditions.all(each => holds(each, write) == true)
+  Moves {
+    stays_out: not starts_in and not ends_in,
+    enters: may_end_in
+      and (write.existed != true or conditions.any(each => may_turn(each, write, true))),
+    leaves: may_start_in
+      and (write.exists != true or conditions.any(each => may_turn(each, write, false))),
+    stays_in: may_start_in and may_end_in,
+  }
+}
+
+// Whether a condition held before the write, or none if that isn't known.
+fn held(condition: Condition, write: Write) -> Bool? {
+  condition.accepts(try write.before.get(condition.field))
+}
+
+// Whether a condition holds after the write, or none if that isn't known.
+fn holds(condition: Condition, write: Write) -> Bool? {
+  condition.accepts(try write.value_after(condition.field))
+}
+
+// Whether the write may have turned a condition to `outcome`, from its opposite.
+fn may_turn(condition: Condition, write: Write, outcome: Bool) -> Bool {
+  not write.keeps(condition.field)
+    and held(condition, write) != outcome
+    and holds(condition, write) != (not outcome)
+}

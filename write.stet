@@ -1,0 +1,63 @@
+// What the app knows of one write to one record.
+
+import ./record { Record }
+import ./value { ToValue, Value }
+
+// A value that `before` or `after` leaves out could be anything.
+pub type Write {
+  pub readonly table: Text,
+  // Whether the record was there before and after the write, or none if that isn't known.
+  internal existed: Bool?,
+  internal exists: Bool?,
+  internal before: Record,
+  internal after: Record,
+  // If this is given, only these fields and those that `after` has can have changed.
+  internal also_changed: List<Text>? = none,
+} where before.id == after.id
+
+// A record that wasn't there now is.
+pub fn Write.insert(table: Str, take after: Record) -> Write {
+  Write { table, existed: false, exists: true, before: Record(after.id), after }
+}
+
+// A record was there, and still is. Report a change of id as a delete and an insert.
+pub fn Write.update(table: Str, take before: Record, take after: Record) -> Write {
+  require before.id == after.id
+
+  Write { table, existed: true, exists: true, before, after }
+}
+
+// A record that was there no longer is.
+pub fn Write.delete(table: Str, take before: Record) -> Write {
+  Write { table, existed: true, exists: false, after: Record(before.id), before }
+}
+
+// A record is there now, and may or may not have been.
+pub fn Write.upsert(table: Str, take after: Record) -> Write {
+  Write { table, existed: none, exists: true, before: Record(after.id), after }
+}
+
+// Anything may have happened to a record, or nothing.
+pub fn Write.unknown(table: Str, id: any ToValue) -> Write {
+  record = Record(id.to_value())
+  Write { table, existed: none, exists: none, before: record, after: record }
+}
+
+// Says that the fields which `after` leaves out kept their values. List in `except` any that the
+// server may have changed by itself, such as the time of the last edit.
+pub fn Write.rest_unchanged(take self, except: [Str] = []) -> Write {
+  var write = self
+  write.also_changed = except.map(field => copy field)
+  write
+}
+
+// Whether a field is known to have kept its value, if the record was there on both sides.
+internal fn Write.keeps(self, field: Str) -> Bool {
+  if @after.get(field) is some(value) { return @before.get(field) == value }
+  @also_changed is some(fields) and not fields.has(field)
+}
+
+// A field's value after the write, if that's known.
+internal fn Write.value_after(self, field: Str) -> read Value? {
+  if @existed == true and @keeps(field) { @before.get(field) } else { @after.get(field) }
+}
