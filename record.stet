@@ -30,3 +30,7 @@ pub fn Record.get(self, field: Str) -> read Value? {
 
 // Reads a record that's known in full, in which a field that's left out is null.
 internal fn Record.value(self, field: Str) -> read Value { @get(field) else null }
+
+internal fn Record.has_all(self, fields: [Text]) -> Bool {
+  fields.all(field => @get(field) is not none)
+}

@@ -2,6 +2,7 @@
 
 pub module
 
+import ./answer
 import ./query
 import ./record
 import ./value
@@ -16,3 +17,5 @@ pub type Condition = query.Condition
 pub type Comparison = query.Comparison
 pub type SortKey = query.SortKey
 pub type Write = write.Write
+pub type Answer = answer.Answer
+pub type Outcome = answer.Outcome

@@ -1,0 +1,76 @@
+// What a query returns, and how to bring that up to date after a change.
+
+import ./change { Change, Moves }
+import ./query { Query, precedes }
+import ./record { Record }
+
+pub type Answer = rows(List<Record>) | count(Size)
+
+pub type Outcome = kept | patched | discarded
+
+// Patches the answer if it's certain what the query now returns. If the outcome is :discarded, the
+// answer mustn't be used again.
+internal fn Answer.apply(edit self, query: Query, change: Change) -> Outcome {
+  match edit self {
+    :count(count) => apply_to_count(edit count, change.moves)
+    :rows(rows) => apply_to_rows(edit rows, query, change)
+  }
+}
+
+fn apply_to_count(edit count: Size, moves: Moves) -> Outcome {
+  may_stay = moves.stays_out or moves.stays_in
+  step = match (moves.leaves, may_stay, moves.enters) {
+    (true, false, false) => -1
+    (false, true, false) => return :kept
+    (false, false, true) => 1
+    else => return :discarded
+  }
+
+  // A write that contradicts the count shows that one of them is wrong.
+  count = Size.of(count + step) else return :discarded
+  :patched
+}
+
+// The rows say whether the record was in, which the write may not have known.
+fn apply_to_rows(edit rows: List<Record>, query: Query, change: Change) -> Outcome {
+  match rows.find_where(row => row.id == change.after.id) {
+    some(at) => apply_to_listed(edit rows, at, query, change)
+    none => apply_to_unlisted(edit rows, query, change)
+  }
+}
+
+fn apply_to_listed(edit rows: List<Record>, at: Size, query: Query, change: Change) -> Outcome {
+  // If both are possible, it isn't known which happened. If neither is, the write contradicts the
+  // rows.
+  if change.moves.leaves == change.moves.stays_in { return :discarded }
+  if change.moves.leaves {
+    rows.remove(at)
+    return :patched
+  }
+
+  row = patched_row(rows[at], change) else return :discarded
+  if row == rows[at] { return :kept }
+  rows.remove(at)
+  insert_in_order(edit rows, query, row)
+  :patched
+}
+
+fn apply_to_unlisted(edit rows: List<Record>, query: Query, change: Change) -> Outcome {
+  if change.moves.enters == change.moves.stays_out { return :discarded }
+  if change.moves.stays_out { return :kept }
+  if not change.after.has_all(query.fields) { return :discarded }
+  insert_in_order(edit rows, query, change.after)
+  :patched
+}
+
+// Returns none if a field may have changed to a value that isn't known.
+fn patched_row(row: Record, change: Change) -> Record? {
+  var patched = row
+  for field in change.changed { patched.set(field, try change.after.get(field)) }
+  patched
+}
+
+fn insert_in_order(edit rows: List<Record>, query: Query, take row: Record) {
+  at = rows.partition_point(other => precedes(query.order, other, row))
+  rows.insert(at, row)
+}

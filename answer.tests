@@ -1,0 +1,77 @@
+import ./change { change_for }
+import ./write { Write }
+
+fn open_tasks() -> Query {
+  Query("tasks").equal("status", "open").using(["title"]).ascending("due")
+}
+
+fn row(id: Int, title: Str, due: Int) -> Record {
+  Record(id).having("title", title).having("due", due)
+}
+
+fn two_rows() -> Answer { :rows([row(1, "Wash", 10), row(2, "Dry", 20)]) }
+
+fn status(id: Int, name: Str) -> Record { Record(id).having("status", name) }
+
+// An update that only sets the given fields, with nothing known of what was there.
+fn setting(after: Record) -> Write {
+  Write.update("tasks", Record(after.id), after).rest_unchanged()
+}
+
+// Returns the answer after a write, or none if it was discarded.
+fn after_write(query: Query, answer: Answer, write: Write) -> Answer? {
+  var next = answer
+  change = change_for(query, write) else return next
+  outcome = next.apply(query, change)
+  if outcome == :discarded { return none }
+  expect (outcome == :kept) == (next == answer)
+  next
+}
+
+fn list_after(write: Write) -> Answer? { after_write(open_tasks(), two_rows(), write) }
+
+fn count_after(count: Size, write: Write) -> Answer? {
+  after_write(open_tasks().count(), :count(count), write)
+}
+
+test "a new row goes in its place, with only the fields that the query uses" {
+  new = row(3, "Iron", 15).having("status", "open").having("note", "Hot")
+  expect list_after(Write.insert("tasks", new))
+    == :rows([row(1, "Wash", 10), row(3, "Iron", 15), row(2, "Dry", 20)])
+}
+
+test "a row that leaves is removed, even if the write didn't know that it was in" {
+  expect list_after(setting(status(1, "done"))) == :rows([row(2, "Dry", 20)])
+  expect list_after(Write.delete("tasks", Record(2))) == :rows([row(1, "Wash", 10)])
+  expect list_after(Write.delete("tasks", Record(3))) == two_rows()
+}
+
+test "a row is edited, and moves if its sort key changes" {
+  expect list_after(setting(Record(1).having("title", "Rinse")))
+    == :rows([row(1, "Rinse", 10), row(2, "Dry", 20)])
+  expect list_after(setting(Record(1).having("due", 30)))
+    == :rows([row(2, "Dry", 20), row(1, "Wash", 30)])
+  expect list_after(setting(Record(1).having("due", 10))) == two_rows()
+  expect list_after(setting(Record(3).having("due", 0))) == two_rows()
+}
+
+test "a list is discarded if a row's fate or one of its values is unknown" {
+  expect list_after(Write.insert("tasks", row(3, "Iron", 15))) is none
+  expect list_after(setting(status(3, "open"))) is none
+  expect list_after(setting(Record(1)).rest_unchanged(["title"])) is none
+  expect list_after(setting(Record(1)).rest_unchanged(["status"])) is none
+}
+
+test "a count is patched only if both sides are known" {
+  expect count_after(2, Write.insert("tasks", status(3, "open"))) == :count(3)
+  expect count_after(2, Write.update("tasks", status(1, "open"), status(1, "done"))) == :count(1)
+  expect count_after(2, setting(Record(1).having("title", "Rinse"))) == :count(2)
+  expect count_after(2, setting(status(1, "done"))) is none
+  expect count_after(2, Write.insert("tasks", Record(3))) is none
+}
+
+test "a write that contradicts an answer discards it" {
+  expect count_after(0, Write.delete("tasks", status(1, "open"))) is none
+  expect list_after(Write.insert("tasks", row(1, "Wash", 10).having("status", "open"))) is none
+  expect list_after(Write.delete("tasks", status(3, "open"))) is none
+}
