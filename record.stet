@@ -34,3 +34,13 @@ internal fn Record.value(self, field: Str) -> read Value { @get(field) else null
 internal fn Record.has_all(self, fields: [Text]) -> Bool {
   fields.all(field => @get(field) is not none)
 }
+
+// Returns the record's id, and its values for these fields.
+internal fn Record.only(self, fields: [Text]) -> Record {
+  var record = Record(@id)
+  for field in fields {
+    if @get(field) is some(value) { record.set(field, value) }
+  }
+
+  record
+}

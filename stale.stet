@@ -5,6 +5,7 @@ pub module
 import ./answer
 import ./query
 import ./record
+import ./reply
 import ./value
 import ./write
 
@@ -19,3 +20,4 @@ pub type SortKey = query.SortKey
 pub type Write = write.Write
 pub type Answer = answer.Answer
 pub type Outcome = answer.Outcome
+pub type BadReply = reply.BadReply
