@@ -3,6 +3,7 @@
 pub module
 
 import ./answer
+import ./cache
 import ./query
 import ./record
 import ./reply
@@ -21,3 +22,7 @@ pub type Write = write.Write
 pub type Answer = answer.Answer
 pub type Outcome = answer.Outcome
 pub type BadReply = reply.BadReply
+pub type Cache = cache.Cache
+pub type Fetch = cache.Fetch
+pub type FetchEnded = cache.FetchEnded
+pub type Notice = cache.Notice

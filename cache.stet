@@ -1,0 +1,83 @@
+// The remembered results, and the fetches that are under way.
+
+import ./answer { Answer, Outcome }
+import ./change { change_for }
+import ./missed { Missed }
+import ./query { Query }
+import ./reply { BadReply, accept }
+import ./write { Write }
+
+// It only holds fresh results. One that goes stale is dropped, so it can't be read by mistake.
+pub type Cache {
+  results: Map<Query, Answer> = Map(),
+  flights: Map<Fetch, Flight> = Map(),
+  next_ticket: Int = 0,
+}
+
+// Stands for one request to the server. Use it only with the cache that it came from.
+pub type Fetch { ticket: Int }
+
+Fetch is Equal
+
+type Flight { query: Query, missed: Missed }
+
+// Says what became of one query's result.
+pub data Notice { query: Query, outcome: Outcome }
+
+// The fetch was already finished or canceled.
+pub data FetchEnded {}
+
+FetchEnded is Shown {
+  fn text(self) -> Text { "the fetch was already finished or canceled" }
+}
+
+pub fn Cache.new() -> Cache { Cache {} }
+
+// Returns the query's result if it's fresh, or none if it has to be fetched.
+pub fn Cache.get(self, query: Query) -> read Answer? { @results.get(query) }
+
+// Drops a result that the app no longer needs.
+pub fn Cache.forget(edit self, query: Query) { @results.swap_remove(query) }
+
+// Call this before sending the request, so that no write slips by in between. End every fetch with
+// `finish_fetch` or `cancel_fetch`, since it collects writes until then.
+pub fn Cache.start_fetch(edit self, take query: Query) -> Fetch {
+  fetch = Fetch { ticket: @next_ticket }
+  @next_ticket += 1
+  @flights[fetch] = Flight { query, missed: Missed() }
+  fetch
+}
+
+// Checks a reply against the writes that it may have missed, and remembers it unless the outcome is
+// :discarded. A reply that's refused ends the fetch too.
+pub fn Cache.finish_fetch(edit self, fetch: Fetch, reply: Answer) -> Outcome
+    fails BadReply | FetchEnded {
+  Flight { query, missed } = @flights.swap_remove(fetch) else fail FetchEnded {}
+  var answer = accept(query, reply)
+  outcome = missed.catch_up(query, edit answer)
+  if outcome != :discarded { @results[query] = answer }
+  outcome
+}
+
+// Ends a fetch that will get no reply. It does nothing if the fetch has already ended.
+pub fn Cache.cancel_fetch(edit self, fetch: Fetch) { @flights.swap_remove(fetch) }
+
+// Takes account of a write that the server has made, and returns a notice for each remembered
+// result that it patched or discarded. Report each write once, and those to one record in the order
+// that the server made them.
+pub fn Cache.report(edit self, write: Write) -> ignorable List<Notice> {
+  for _, edit flight in @flights { flight.missed.add(flight.query, write) }
+
+  var notices = List<Notice>()
+  for query, edit answer in @results {
+    change = change_for(query, write) else continue
+    outcome = answer.apply(query, change)
+    if outcome != :kept { notices.push(Notice { query, outcome }) }
+  }
+
+  for notice in notices {
+    if notice.outcome == :discarded { @results.swap_remove(notice.query) }
+  }
+
+  notices
+}

@@ -1,0 +1,65 @@
+import ./record { Record }
+
+fn tasks(status: Str) -> Query { Query("tasks").equal("status", status).using(["title"]) }
+
+fn row(id: Int, title: Str) -> Record { Record(id).having("title", title) }
+
+fn adding(id: Int, title: Str) -> Write {
+  Write.insert("tasks", row(id, title).having("status", "open"))
+}
+
+fn Cache.load(edit self, query: Query, reply: Answer) {
+  expect @finish_fetch(@start_fetch(query), reply) == :kept
+}
+
+test "one write keeps, patches and discards different results" {
+  var cache = Cache()
+  cache.load(tasks("open"), :rows([row(1, "Wash")]))
+  cache.load(tasks("done"), :rows([]))
+  cache.load(tasks("late"), :rows([]))
+  cache.load(tasks("open").count(), :count(1))
+
+  before = Record(1).having("status", "open")
+  expect cache.report(Write.update("tasks", before, Record(1).having("status", "done"))) == [
+    Notice { query: tasks("open"), outcome: :patched },
+    Notice { query: tasks("done"), outcome: :discarded },
+    Notice { query: tasks("open").count(), outcome: :patched },
+  ]
+
+  expect cache.get(tasks("open")) == :rows([]) and cache.get(tasks("open").count()) == :count(0)
+  expect cache.get(tasks("late")) == :rows([]) and cache.get(tasks("done")) is none
+}
+
+test "an older fetch that finishes last doesn't undo a write" {
+  var cache = Cache()
+  slow = cache.start_fetch(tasks("open"))
+  cache.report(adding(1, "Wash"))
+  cache.load(tasks("open"), :rows([row(1, "Wash")]))
+  expect cache.finish_fetch(slow, :rows([])) == :patched
+  expect cache.get(tasks("open")) == :rows([row(1, "Wash")])
+}
+
+test "a discarded reply leaves a fresh result alone" {
+  var cache = Cache()
+  cache.load(tasks("open").count(), :count(0))
+  fetch = cache.start_fetch(tasks("open").count())
+  cache.report(adding(1, "Wash"))
+  expect cache.finish_fetch(fetch, :count(0)) == :discarded
+  expect cache.get(tasks("open").count()) == :count(1)
+}
+
+test "a fetch ends once, however it ends" {
+  var cache = Cache()
+  fetch = cache.start_fetch(tasks("open"))
+  match each(0..3) {
+    0 => cache.cancel_fetch(fetch)
+    1 => expect cache.finish_fetch(fetch, :count(0)) fails :wrong_kind
+    else => expect cache.finish_fetch(fetch, :rows([])) == :kept
+  }
+
+  expect cache.flights.is_empty()
+  cache.forget(tasks("open"))
+  _ = cache.start_fetch(tasks("open"))
+  expect cache.finish_fetch(fetch, :rows([])) fails FetchEnded {}
+  expect cache.get(tasks("open")) is none
+}
