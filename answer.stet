@@ -31,10 +31,12 @@ fn apply_to_count(edit count: Size, moves: Moves) -> Outcome {
   :patched
 }
 
-// The rows say whether the record was in, which the write may not have known.
+// The rows say whether the record was in, which the write may not have known. A full page only says
+// so of the records that it lists.
 fn apply_to_rows(edit rows: List<Record>, query: Query, change: Change) -> Outcome {
   match rows.find_where(row => row.id == change.after.id) {
     some(at) => apply_to_listed(edit rows, at, query, change)
+    none if query.is_full_at(rows.size) => apply_beyond_page(edit rows, query, change)
     none => apply_to_unlisted(edit rows, query, change)
   }
 }
@@ -43,13 +45,18 @@ fn apply_to_listed(edit rows: List<Record>, at: Size, query: Query, change: Chan
   // If both are possible, it isn't known which happened. If neither is, the write contradicts the
   // rows.
   if change.moves.leaves == change.moves.stays_in { return :discarded }
+
+  // If a row leaves a full page, or moves past its end, the one that replaces it isn't known.
+  is_full = query.is_full_at(rows.size)
   if change.moves.leaves {
+    if is_full { return :discarded }
     rows.remove(at)
     return :patched
   }
 
   row = patched_row(rows[at], change) else return :discarded
   if row == rows[at] { return :kept }
+  if is_full and precedes(query.order, rows[rows.size - 1], row) { return :discarded }
   rows.remove(at)
   insert_in_order(edit rows, query, row)
   :patched
@@ -59,6 +66,26 @@ fn apply_to_unlisted(edit rows: List<Record>, query: Query, change: Change) -> O
   if change.moves.enters == change.moves.stays_out { return :discarded }
   if change.moves.stays_out { return :kept }
   if not change.after.has_all(query.fields) { return :discarded }
+  insert_in_order(edit rows, query, change.after)
+  :patched
+}
+
+// The record was either out, or in but after the page's last row.
+fn apply_beyond_page(edit rows: List<Record>, query: Query, change: Change) -> Outcome {
+  last = rows.last() else return :kept
+  may_end_in = change.moves.enters or change.moves.stays_in
+  may_end_out = change.moves.leaves or change.moves.stays_out
+  if not may_end_in {
+    return if may_end_out { :kept } else { :discarded }
+  }
+
+  may_be_reordered = query.order.any(key => change.changed.has(key.field))
+  if not change.moves.enters and not may_be_reordered { return :kept }
+  if query.order.any(key => change.after.get(key.field) is none) { return :discarded }
+  if precedes(query.order, last, change.after) { return :kept }
+
+  if may_end_out or not change.after.has_all(query.fields) { return :discarded }
+  rows.pop()
   insert_in_order(edit rows, query, change.after)
   :patched
 }

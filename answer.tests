@@ -75,3 +75,30 @@ test "a write that contradicts an answer discards it" {
   expect list_after(Write.insert("tasks", row(1, "Wash", 10).having("status", "open"))) is none
   expect list_after(Write.delete("tasks", status(3, "open"))) is none
 }
+
+fn page_after(write: Write) -> Answer? { after_write(open_tasks().first(2), two_rows(), write) }
+
+test "a row that joins a full page pushes out the last" {
+  expect page_after(Write.insert("tasks", row(3, "Iron", 15).having("status", "open")))
+    == :rows([row(1, "Wash", 10), row(3, "Iron", 15)])
+  expect page_after(setting(Record(2).having("due", 5)))
+    == :rows([row(2, "Dry", 5), row(1, "Wash", 10)])
+}
+
+test "a full page ignores what happens beyond its end" {
+  expect page_after(Write.insert("tasks", Record(3).having("due", 20))) == two_rows()
+  expect page_after(Write.delete("tasks", status(3, "open"))) == two_rows()
+  expect page_after(setting(Record(3).having("title", "Fold"))) == two_rows()
+  expect after_write(open_tasks().first(0), :rows([]), Write.unknown("tasks", 1)) == :rows([])
+}
+
+test "a full page is discarded if a record that it doesn't hold may belong on it" {
+  expect page_after(Write.delete("tasks", Record(1))) is none
+  expect page_after(setting(Record(1).having("due", 21))) is none
+  expect page_after(setting(Record(3).having("due", 0))) is none
+}
+
+test "a page with room left is a whole list" {
+  delete = Write.delete("tasks", Record(1))
+  expect after_write(open_tasks().first(3), two_rows(), delete) == :rows([row(2, "Dry", 20)])
+}

@@ -18,6 +18,8 @@ pub type Query {
   pub readonly fields: List<Text> = [],
   // Rows that tie on all of these are in ascending order of id.
   pub readonly order: List<SortKey> = [],
+  // The most rows that the list holds.
+  pub readonly limit: Size? = none,
   pub readonly is_count: Bool = false,
 }
 
@@ -75,10 +77,20 @@ fn Query.sorted_by(take self, take key: SortKey) -> Query {
   query
 }
 
-// Returns the query that counts all the records that meet this one's conditions.
+// Keeps only the list's first rows.
+pub fn Query.first(take self, limit: Size) -> Query {
+  require not @is_count
+
+  Query { ..self, limit }
+}
+
+// Returns the query that counts all the records that meet this one's conditions, with no limit.
 pub fn Query.count(self) -> Query {
   Query { table: @table, conditions: @conditions, is_count: true }
 }
+
+// Whether a list of this many rows is at its limit, so that more records may lie beyond its end.
+internal fn Query.is_full_at(self, size: Size) -> Bool { @limit is some(limit) and size >= limit }
 
 // A range only holds values of its operand's kind, so "7" isn't above 5, and null isn't below it.
 internal fn Condition.accepts(self, value: Value) -> Bool {

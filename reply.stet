@@ -9,6 +9,7 @@ import ./value { Value }
 // A number is a row's position in the reply, from 0.
 pub type BadReply =
   | wrong_kind
+  | too_many_rows
   | missing_field(Int, Text)
   | outside_conditions(Int)
   | out_of_order(Int)
@@ -18,6 +19,7 @@ BadReply is Shown {
   fn text(self) -> Text {
     match self {
       :wrong_kind => "the reply has rows for a count, or a count for a list"
+      :too_many_rows => "the reply has more rows than the query's limit"
       :missing_field(at, field) => "row {at} of the reply has no {field}"
       :outside_conditions(at) => "row {at} of the reply doesn't meet the query's conditions"
       :out_of_order(at) => "row {at} of the reply is out of order (ties have to be sorted by id)"
@@ -40,6 +42,8 @@ internal fn accept(query: Query, reply: Answer) -> Answer fails BadReply {
 }
 
 fn check_rows(query: Query, rows: [Record]) fails BadReply {
+  if query.limit is some(limit) and rows.size > limit { fail :too_many_rows }
+
   var ids = Set<Value>()
   for at, row in rows {
     if query.fields.first_where(field => row.get(field) is none) is some(field) {

@@ -18,6 +18,7 @@ test "a null is a value, and a field that's left out isn't" {
 }
 
 test "a reply that can't be the query's answer is refused" {
+  expect accept(by_due().first(1), :rows([row(1, 10), row(2, 20)])) fails :too_many_rows
   expect accept(by_due(), :count(0)) fails :wrong_kind
   expect accept(by_due().count(), :rows([])) fails :wrong_kind
   expect accept(by_due(), :rows([row(1, 10).having("status", "OPEN")])) fails :outside_conditions(0)

@@ -63,8 +63,12 @@ fn App.report(edit self, event: Event) {
 
     if outcome != :kept { expected.push(Notice { query, outcome }) }
     if event.is_known_outside(question) { expect outcome == :kept }
-    if event.is_told_in_full { expect outcome != :discarded }
-    @seen.increment("{if question.is_count { "count" } else { "list" }} {outcome}")
+
+    // Only a full page can depend on a record that neither it nor the write describes.
+    is_page = answer is :rows(rows) and question.limit == rows.size
+    if event.is_told_in_full and not is_page { expect outcome != :discarded }
+    kind = if question.is_count { "count" } else if is_page { "page" } else { "list" }
+    @seen.increment("{kind} {outcome}")
   }
 
   expect notices.size == expected.size and expected.all(notice => notices.has(notice))
@@ -98,11 +102,11 @@ test "whatever is fresh is what the database returns" (seed: u64) {
 
 test "a long run reaches every outcome many times" {
   var seen = Map<Text, Int>()
-  for seed in 0..200 {
+  for seed in 0..500 {
     var app = App(u64(seed))
     for _ in 0..200 { app.step() }
     for name, times in app.seen { seen.get_or_insert(name, 0) += times }
   }
 
-  expect seen.size == 9 and seen.all((_, times) => times >= 200)
+  expect seen.size == 12 and seen.all((_, times) => times >= 200)
 }

@@ -21,6 +21,7 @@ pub data Question {
   // Each key is a field, and 1 for ascending or -1 for descending.
   order: List<(Int, Int)>,
   fields: List<Int>,
+  limit: Size?,
   is_count: Bool,
 }
 
@@ -51,7 +52,8 @@ pub fn Question.answer(self, table: Table) -> Answer {
   rows = table.values().filter(row => @filters.all(filter => passes(filter, row[filter.field])))
   if @is_count { return :count(rows.size) }
   sorted = rows.sorted_by(row => (@order.map(((field, sign)) => row[field] * sign), row[0]))
-  :rows(sorted.map(row => record(row, @fields + @order.map(key => key.0))))
+  page = sorted.first_items(@limit else sorted.size)
+  :rows(page.map(row => record(row, @fields + @order.map(key => key.0))))
 }
 
 pub fn Question.query(self) -> Query {
@@ -73,6 +75,7 @@ pub fn Question.query(self) -> Query {
     query = if sign > 0 { query.ascending(name) } else { query.descending(name) }
   }
 
+  if @limit is some(limit) { query = query.first(limit) }
   if @is_count { query.count() } else { query }
 }
 
@@ -85,6 +88,7 @@ pub fn random_question(edit rng: Rng) -> Question {
     }),
     order: List.filled_by(rng.below(3), _ => (rng.below(4), rng.below(2) * 2 - 1)),
     fields: List.filled_by(rng.below(3), _ => rng.below(4)),
+    limit: if rng.below(2) == 0 { rng.below(4) } else { none },
     is_count: rng.below(4) == 0,
   }
 }
