@@ -81,3 +81,22 @@ pub fn Cache.report(edit self, write: Write) -> ignorable List<Notice> {
 
   notices
 }
+
+// Takes account of writes that can't be described one by one, such as a bulk update, or an insert
+// whose id isn't known. It discards the table's results, and the replies to its fetches under way.
+pub fn Cache.discard_table(edit self, table: Str) -> ignorable List<Notice> {
+  @discard_where(query => query.table == table)
+}
+
+// Does the same for every table, as after a lost connection or a change of user.
+pub fn Cache.discard_all(edit self) -> ignorable List<Notice> { @discard_where(_ => true) }
+
+fn Cache.discard_where(edit self, is_stale: fn(Query) -> Bool) -> List<Notice> {
+  for _, edit flight in @flights {
+    if is_stale(flight.query) { flight.missed.add_gap() }
+  }
+
+  stale = @results.keys().filter(is_stale)
+  @results.retain((query, _) => not is_stale(query))
+  stale.map(query => Notice { query, outcome: :discarded })
+}

@@ -63,3 +63,25 @@ test "a fetch ends once, however it ends" {
   expect cache.finish_fetch(fetch, :rows([])) fails FetchEnded {}
   expect cache.get(tasks("open")) is none
 }
+
+test "discarding a table reaches its fetches under way, and no other table" {
+  var cache = Cache()
+  cache.load(tasks("open"), :rows([]))
+  cache.load(Query("people"), :rows([]))
+  of_tasks = cache.start_fetch(tasks("done"))
+  of_people = cache.start_fetch(Query("people").count())
+
+  expect cache.discard_table("tasks") == [Notice { query: tasks("open"), outcome: :discarded }]
+  expect cache.get(tasks("open")) is none and cache.get(Query("people")) == :rows([])
+  expect cache.finish_fetch(of_tasks, :rows([])) == :discarded
+  expect cache.finish_fetch(of_people, :count(0)) == :kept
+  cache.load(tasks("done"), :rows([]))
+}
+
+test "nothing that was fetched before discard_all is remembered after it" {
+  var cache = Cache()
+  cache.load(Query("people"), :rows([]))
+  fetch = cache.start_fetch(tasks("open"))
+  expect cache.discard_all().size == 1
+  expect cache.finish_fetch(fetch, :rows([])) == :discarded and cache.results.is_empty()
+}

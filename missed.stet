@@ -10,7 +10,11 @@ import ./record { Record }
 import ./value { Value }
 import ./write { Write }
 
-pub type Missed { changes: Map<Value, Change> = Map() }
+pub type Missed {
+  changes: Map<Value, Change> = Map(),
+  // Whether there were also writes that nobody could describe.
+  has_gap: Bool = false,
+}
 
 pub fn Missed.new() -> Missed { Missed {} }
 
@@ -21,8 +25,12 @@ pub fn Missed.add(edit self, query: Query, write: Write) {
   @changes[id] = or_already_seen(whole)
 }
 
+pub fn Missed.add_gap(edit self) { @has_gap = true }
+
 // Brings a reply up to date. If the outcome is :discarded, the reply mustn't be used.
 pub fn Missed.catch_up(self, query: Query, edit reply: Answer) -> Outcome {
+  if @has_gap { return :discarded }
+
   var outcome = Outcome.kept
   for _, change in @changes {
     match reply.apply(query, change) {

@@ -34,6 +34,7 @@ fn App.new(seed: u64) -> App {
 
 fn App.step(edit self) {
   match @rng.below(10) {
+    0 if @rng.below(20) == 0 => @write_in_bulk()
     0..=2 => @report(random_event(edit @rng, @table))
     3..=4 => {
       question = @questions[@rng.below(@questions.size)]
@@ -75,6 +76,13 @@ fn App.report(edit self, event: Event) {
   for edit request in @requests {
     if not event.is_known_outside(request.question) { request.missed_only_outside = false }
   }
+}
+
+fn App.write_in_bulk(edit self) {
+  for _ in 0..3 { random_event(edit @rng, @table).happen(edit @table) }
+  remembered = @questions.count(question => @cache.get(question.query()) is not none)
+  expect @cache.discard_table("things").size == remembered
+  for edit request in @requests { request.missed_only_outside = false }
 }
 
 fn App.advance_request(edit self) {
