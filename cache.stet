@@ -11,6 +11,8 @@ import ./write { Write }
 pub type Cache {
   results: Map<Query, Answer> = Map(),
   flights: Map<Fetch, Flight> = Map(),
+  // The table of each write that has been sent and not yet finished.
+  pending: Map<PendingWrite, Text> = Map(),
   next_ticket: Int = 0,
 }
 
@@ -19,7 +21,19 @@ pub type Fetch { ticket: Int }
 
 Fetch is Equal
 
-type Flight { query: Query, missed: Missed }
+// Stands for a write that the server may have made, but that hasn't been reported yet.
+pub type PendingWrite { ticket: Int }
+
+PendingWrite is Equal
+
+type Flight { query: Query, missed: Missed, held: Held? = none }
+
+// A reply that has come, and may show writes that haven't been reported. If it were remembered now,
+// they would be applied to it a second time when they are.
+type Held { answer: Answer, awaited: List<PendingWrite> }
+
+// What became of a reply. One that's :held is settled by a later `finish_write`.
+pub type Arrival = kept | patched | discarded | held
 
 // Says what became of one query's result.
 pub data Notice { query: Query, outcome: Outcome }
@@ -48,12 +62,28 @@ pub fn Cache.start_fetch(edit self, take query: Query) -> Fetch {
   fetch
 }
 
-// Checks a reply against the writes that it may have missed, and remembers it unless the outcome is
-// :discarded. A reply that's refused ends the fetch too.
-pub fn Cache.finish_fetch(edit self, fetch: Fetch, reply: Answer) -> Outcome
+// Checks a reply against the writes that it may have missed, and remembers it if it's :kept or
+// :patched. A reply that's refused ends the fetch too.
+pub fn Cache.finish_fetch(edit self, fetch: Fetch, reply: Answer) -> Arrival
     fails BadReply | FetchEnded {
-  Flight { query, missed } = @flights.swap_remove(fetch) else fail FetchEnded {}
-  var answer = accept(query, reply)
+  if @flights.get(fetch)?.held is not none { fail FetchEnded {} }
+  flight = @flights.swap_remove(fetch) else fail FetchEnded {}
+  answer = accept(flight.query, reply)
+  awaited = @pending.keys().filter(write => @pending[write] == flight.query.table)
+  if not awaited.is_empty() {
+    @flights[fetch] = Flight { ..flight, held: Held { answer, awaited } }
+    return :held
+  }
+
+  match @settle(flight.query, flight.missed, answer) {
+    :kept => :kept
+    :patched => :patched
+    :discarded => :discarded
+  }
+}
+
+fn Cache.settle(edit self, query: Query, missed: Missed, take reply: Answer) -> Outcome {
+  var answer = reply
   outcome = missed.catch_up(query, edit answer)
   if outcome != :discarded { @results[query] = answer }
   outcome
@@ -77,6 +107,33 @@ pub fn Cache.report(edit self, write: Write) -> ignorable List<Notice> {
 
   for notice in notices {
     if notice.outcome == :discarded { @results.swap_remove(notice.query) }
+  }
+
+  notices
+}
+
+// Call this before sending a write, since a reply can show the write before the app hears that it
+// was made. Until `finish_write`, replies about this table are held back.
+pub fn Cache.start_write(edit self, table: Str) -> PendingWrite {
+  write = PendingWrite { ticket: @next_ticket }
+  @next_ticket += 1
+  @pending[write] = table
+  write
+}
+
+// Call this once the write has been reported, or has failed. It returns a notice for each reply
+// that no longer has to be held. A reply doesn't wait for writes that were started after it came.
+pub fn Cache.finish_write(edit self, write: PendingWrite) -> ignorable List<Notice> {
+  @pending.swap_remove(write)
+
+  var notices = List<Notice>()
+  for fetch in @flights.keys() {
+    if @flights[fetch].held is some(held) and not held.awaited.any(each => @pending.has(each)) {
+      answer = held.answer
+      flight = @flights.swap_remove(fetch) else panic("the fetch was just read")
+      outcome = @settle(flight.query, flight.missed, answer)
+      notices.push(Notice { query: flight.query, outcome })
+    }
   }
 
   notices

@@ -85,3 +85,39 @@ test "nothing that was fetched before discard_all is remembered after it" {
   expect cache.discard_all().size == 1
   expect cache.finish_fetch(fetch, :rows([])) == :discarded and cache.results.is_empty()
 }
+
+test "a write isn't counted twice when a reply overtakes the news of it" {
+  var cache = Cache()
+  count = tasks("open").count()
+  sent = cache.start_write("tasks")
+  expect cache.finish_fetch(cache.start_fetch(count), :count(1)) == :held
+  expect cache.get(count) is none
+  cache.report(adding(1, "Wash"))
+  expect cache.finish_write(sent) == [Notice { query: count, outcome: :discarded }]
+  expect cache.get(count) is none and cache.finish_write(sent) == []
+}
+
+test "a reply waits only for its table's writes that were sent before it came" {
+  var cache = Cache()
+  _ = cache.start_write("people")
+  fetch = cache.start_fetch(tasks("open"))
+  first = cache.start_write("tasks")
+  failed = cache.start_write("tasks")
+  expect cache.finish_fetch(fetch, :rows([])) == :held
+  expect cache.finish_fetch(fetch, :rows([])) fails FetchEnded {}
+  _ = cache.start_write("tasks")
+
+  cache.report(adding(1, "Wash"))
+  expect cache.finish_write(first) == []
+  expect cache.finish_write(failed) == [Notice { query: tasks("open"), outcome: :patched }]
+  expect cache.get(tasks("open")) == :rows([row(1, "Wash")])
+}
+
+test "a held reply can be canceled" {
+  var cache = Cache()
+  sent = cache.start_write("tasks")
+  fetch = cache.start_fetch(tasks("open"))
+  expect cache.finish_fetch(fetch, :rows([])) == :held
+  cache.cancel_fetch(fetch)
+  expect cache.finish_write(sent) == [] and cache.get(tasks("open")) is none
+}

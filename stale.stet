@@ -26,3 +26,5 @@ pub type Cache = cache.Cache
 pub type Fetch = cache.Fetch
 pub type FetchEnded = cache.FetchEnded
 pub type Notice = cache.Notice
+pub type PendingWrite = cache.PendingWrite
+pub type Arrival = cache.Arrival

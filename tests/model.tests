@@ -1,7 +1,7 @@
 // Runs an app against the plain database, with writes and several fetches interleaved at random.
 
 import random { Rng }
-import stale { Answer, Cache, Fetch, Notice, Outcome }
+import stale { Answer, Cache, Fetch, Notice, Outcome, PendingWrite }
 import ./server { Event, Question, Table, random_event, random_question }
 
 data Request {
@@ -12,12 +12,19 @@ data Request {
   missed_only_outside: Bool = true,
 }
 
+// One of the app's own writes. It has an event once the server has made it.
+data Sent { pending: PendingWrite, event: Event? = none }
+
 type App {
   rng: Rng,
   questions: List<Question>,
   cache: Cache = Cache(),
+  // The table after the reported writes, and the server's, which may be ahead of that.
   table: Table = Map(),
+  served: Table = Map(),
+  sent: List<Sent> = [],
   requests: List<Request> = [],
+  held: Int = 0,
   // How often each thing happened, to show that the runs reach them all.
   seen: Map<Text, Int> = Map(),
 }
@@ -33,18 +40,46 @@ fn App.new(seed: u64) -> App {
 }
 
 fn App.step(edit self) {
-  match @rng.below(10) {
+  match @rng.below(12) {
     0 if @rng.below(20) == 0 => @write_in_bulk()
-    0..=2 => @report(random_event(edit @rng, @table))
+    0..=1 => if @make_write() is some(event) { @report(event) }
+    2 => @sent.push(Sent { pending: @cache.start_write("things") })
     3..=4 => {
       question = @questions[@rng.below(@questions.size)]
       @requests.push(Request { question, fetch: @cache.start_fetch(question.query()) })
     }
+    5..=7 => @advance_write()
     else => @advance_request()
   }
 
+  if @sent.is_empty() { expect @held == 0 }
   for question in @questions {
     if @cache.get(question.query()) is some(answer) { expect answer == question.answer(@table) }
+  }
+}
+
+// Writes to one record have to be reported in order, so this gives up on one that's still pending.
+fn App.make_write(edit self) -> Event? {
+  event = random_event(edit @rng, @served)
+  if @sent.any(sent => sent.event?.id == event.id) { return none }
+  event.happen(edit @served)
+  event
+}
+
+fn App.advance_write(edit self) {
+  if @sent.is_empty() { return }
+  sent = @sent.remove(@rng.below(@sent.size))
+  if sent.event is some(event) {
+    @report(event)
+  } else if @make_write() is some(event) {
+    @sent.push(Sent { ..sent, event })
+    return
+  }
+
+  for notice in @cache.finish_write(sent.pending) {
+    if notice.outcome != :discarded { expect @cache.get(notice.query) is not none }
+    @held -= 1
+    @seen.increment("held reply {notice.outcome}")
   }
 }
 
@@ -79,7 +114,10 @@ fn App.report(edit self, event: Event) {
 }
 
 fn App.write_in_bulk(edit self) {
-  for _ in 0..3 { random_event(edit @rng, @table).happen(edit @table) }
+  for _ in 0..3 {
+    if @make_write() is some(event) { event.happen(edit @table) }
+  }
+
   remembered = @questions.count(question => @cache.get(question.query()) is not none)
   expect @cache.discard_table("things").size == remembered
   for edit request in @requests { request.missed_only_outside = false }
@@ -94,12 +132,14 @@ fn App.advance_request(edit self) {
     @cache.forget(query)
   } else if request.reply is some(reply) {
     outcome = @cache.finish_fetch(request.fetch, reply)
-    if request.missed_only_outside { expect outcome == :kept }
+    expect (outcome == :held) == not @sent.is_empty()
+    if outcome == :held { @held += 1 }
+    if request.missed_only_outside { expect outcome is :kept | :held }
     if outcome == :kept { expect @cache.get(query) == reply }
     if outcome == :patched { expect @cache.get(query) is some(answer) and answer != reply }
     @seen.increment("reply {outcome}")
   } else {
-    @requests.push(Request { ..request, reply: request.question.answer(@table) })
+    @requests.push(Request { ..request, reply: request.question.answer(@served) })
   }
 }
 
@@ -110,11 +150,11 @@ test "whatever is fresh is what the database returns" (seed: u64) {
 
 test "a long run reaches every outcome many times" {
   var seen = Map<Text, Int>()
-  for seed in 0..500 {
+  for seed in 0..1500 {
     var app = App(u64(seed))
     for _ in 0..200 { app.step() }
     for name, times in app.seen { seen.get_or_insert(name, 0) += times }
   }
 
-  expect seen.size == 12 and seen.all((_, times) => times >= 200)
+  expect seen.size == 16 and seen.all((_, times) => times >= 200)
 }
