@@ -93,7 +93,7 @@ fn apply_beyond_page(edit rows: List<Record>, query: Query, change: Change) -> O
 // Returns none if a field may have changed to a value that isn't known.
 fn patched_row(row: Record, change: Change) -> Record? {
   var patched = row
-  for field in change.changed { patched.set(field, try change.after.get(field)) }
+  for field in change.changed { patched.put(field, try change.after.get(field)) }
   patched
 }
 

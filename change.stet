@@ -1,12 +1,22 @@
 // What a write may have done to one record, as one query sees it.
 
+import ./meaning { is_in, is_known_outside, is_part_of, is_true_of, looks_same }
 import ./query { Condition, Query }
-import ./record { Record }
+import ./record { Record, id_field }
 import ./write { Write }
 
 // A record is "in" if it exists and meets the query's conditions. Each flag is true unless what's
 // known rules that move out, so the less is known, the more are true.
 pub data Moves { stays_out: Bool, enters: Bool, leaves: Bool, stays_in: Bool }
+
+pub spec fn Moves.allows(self, was_in: Bool, ends_in: Bool) -> Bool {
+  match (was_in, ends_in) {
+    (false, false) => @stays_out
+    (false, true) => @enters
+    (true, false) => @leaves
+    (true, true) => @stays_in
+  }
+}
 
 pub data Change {
   moves: Moves,
@@ -16,23 +26,70 @@ pub data Change {
   changed: List<Text>,
 }
 
+// Whether a change is a true account of how a record went from `before` to `after`.
+pub spec fn Change.describes(self, query: Query, before: Record?, after: Record?) -> Bool {
+  was_in = is_in(query, before)
+  @moves.allows(was_in, is_in(query, after))
+    and (every field in @changed { query.fields.has(field) })
+    and (every field: Text {
+      @after.get(field) is none or field == id_field or query.fields.has(field)
+    })
+    and if is_in(query, after) and after is some(new) {
+      is_part_of(@after, new)
+        and if was_in and before is some(was) {
+          every field in query.fields {
+            @changed.has(field) or was.value(field) == new.value(field)
+          }
+        }
+    }
+}
+
 // Returns none if the write can't have made any difference to the query.
 pub fn change_for(query: Query, write: Write) -> Change? {
+  claim if query.table != write.table or is_known_outside(query, write) { result is none }
+  claim if result is some(change) { change.after.id == write.after.id }
+  claim every before: Record? {
+    every after: Record? {
+      if query.table == write.table and is_true_of(write, before, after) {
+        match result {
+          some(change) => change.describes(query, before, after)
+          none => looks_same(query, before, after)
+        }
+      }
+    }
+  }
+
   if query.table != write.table { return none }
-  moves = moves_for(query.conditions, write)
+  moves = moves_for(query, write)
   if not (moves.enters or moves.leaves or moves.stays_in) { return none }
   changed = query.fields.filter(field => not write.keeps(field))
   if not (moves.enters or moves.leaves) and changed.is_empty() { return none }
 
   var after = Record(write.after.id)
   for field in query.fields {
-    if write.value_after(field) is some(value) { after.set(field, value) }
+    invariant after.id == write.after.id
+    invariant every each: Text {
+      after.get(each) is none
+        or each == id_field
+        or (query.fields.has(each) and after.get(each) == write.value_after(each))
+    }
+
+    if write.value_after(field) is some(value) { after.put(field, value) }
   }
 
   Change { moves, after, changed }
 }
 
-fn moves_for(conditions: [Condition], write: Write) -> Moves {
+fn moves_for(query: Query, write: Write) -> Moves {
+  claim every before: Record? {
+    every after: Record? {
+      if is_true_of(write, before, after) {
+        result.allows(is_in(query, before), is_in(query, after))
+      }
+    }
+  }
+
+  conditions = query.conditions
   may_start_in = write.existed != false and conditions.all(each => held(each, write) != false)
   may_end_in = write.exists != false and conditions.all(each => holds(each, write) != false)
   if not may_start_in and not may_end_in {

@@ -70,7 +70,7 @@ fn joined(query: Query, first: Change, second: Change) -> Change {
   var after = second.after
   for field in query.fields {
     if not second.changed.has(field) and first.after.get(field) is some(value) {
-      after.set(field, value)
+      after.put(field, value)
     }
   }
 

@@ -19,8 +19,13 @@ pub fn Record.having(take self, field: Str, value: any ToValue) -> Record {
   record
 }
 
-pub fn Record.set(edit self, field: Str, value: any ToValue) {
-  if field == id_field { @id = value.to_value() } else { @values[field] = value.to_value() }
+pub fn Record.set(edit self, field: Str, value: any ToValue) { @put(field, value.to_value()) }
+
+internal fn Record.put(edit self, field: Str, take value: Value) {
+  claim @get(field) == old value
+  claim every other: Text { other == field or @get(other) == (old self).get(other) }
+
+  if field == id_field { @id = value } else { @values[field] = value }
 }
 
 // Returns none if the field's value isn't known.
@@ -37,9 +42,17 @@ internal fn Record.has_all(self, fields: [Text]) -> Bool {
 
 // Returns the record's id, and its values for these fields.
 internal fn Record.only(self, fields: [Text]) -> Record {
+  claim every field: Text {
+    result.get(field) == if field == id_field or fields.has(field) { @get(field) } else { none }
+  }
+
   var record = Record(@id)
-  for field in fields {
-    if @get(field) is some(value) { record.set(field, value) }
+  for at, field in fields {
+    invariant every each: Text {
+      record.get(each) == if each == id_field or fields[..at].has(each) { @get(each) } else { none }
+    }
+
+    if @get(field) is some(value) { record.put(field, value) }
   }
 
   record
