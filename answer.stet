@@ -31,63 +31,73 @@ fn apply_to_count(edit count: Size, moves: Moves) -> Outcome {
   :patched
 }
 
+fn apply_to_rows(edit rows: List<Record>, query: Query, change: Change) -> Outcome {
+  match take patch_for(rows, query, change) {
+    :keep => return :kept
+    :discard => return :discarded
+    :remove(at) => _ = rows.remove(at)
+    :insert(row) => insert_in_order(edit rows, query, row)
+    :replace(at, row) => {
+      rows.remove(at)
+      insert_in_order(edit rows, query, row)
+    }
+  }
+
+  :patched
+}
+
+// A new row goes wherever the sort order puts it, even if it replaces another.
+type Patch = keep | discard | remove(Size) | insert(Record) | replace(Size, Record)
+
 // The rows say whether the record was in, which the write may not have known. A full page only says
 // so of the records that it lists.
-fn apply_to_rows(edit rows: List<Record>, query: Query, change: Change) -> Outcome {
+fn patch_for(rows: [Record], query: Query, change: Change) -> Patch {
   match rows.find_where(row => row.id == change.after.id) {
-    some(at) => apply_to_listed(edit rows, at, query, change)
-    none if query.is_full_at(rows.size) => apply_beyond_page(edit rows, query, change)
-    none => apply_to_unlisted(edit rows, query, change)
+    some(at) => patch_for_listed(rows, at, query, change)
+    none if query.is_full_at(rows.size) => patch_beyond_page(rows, query, change)
+    none => patch_for_unlisted(query, change)
   }
 }
 
-fn apply_to_listed(edit rows: List<Record>, at: Size, query: Query, change: Change) -> Outcome {
+fn patch_for_listed(rows: [Record], at: Size, query: Query, change: Change) -> Patch {
   // If both are possible, it isn't known which happened. If neither is, the write contradicts the
   // rows.
-  if change.moves.leaves == change.moves.stays_in { return :discarded }
+  if change.moves.leaves == change.moves.stays_in { return :discard }
 
   // If a row leaves a full page, or moves past its end, the one that replaces it isn't known.
   is_full = query.is_full_at(rows.size)
   if change.moves.leaves {
-    if is_full { return :discarded }
-    rows.remove(at)
-    return :patched
+    return if is_full { :discard } else { :remove(at) }
   }
 
-  row = patched_row(rows[at], change) else return :discarded
-  if row == rows[at] { return :kept }
-  if is_full and precedes(query.order, rows[rows.size - 1], row) { return :discarded }
-  rows.remove(at)
-  insert_in_order(edit rows, query, row)
-  :patched
+  row = patched_row(rows[at], change) else return :discard
+  if row == rows[at] { return :keep }
+  if is_full and precedes(query.order, rows[rows.size - 1], row) { return :discard }
+  :replace(at, row)
 }
 
-fn apply_to_unlisted(edit rows: List<Record>, query: Query, change: Change) -> Outcome {
-  if change.moves.enters == change.moves.stays_out { return :discarded }
-  if change.moves.stays_out { return :kept }
-  if not change.after.has_all(query.fields) { return :discarded }
-  insert_in_order(edit rows, query, change.after)
-  :patched
+fn patch_for_unlisted(query: Query, change: Change) -> Patch {
+  if change.moves.enters == change.moves.stays_out { return :discard }
+  if change.moves.stays_out { return :keep }
+  if change.after.has_all(query.fields) { :insert(change.after) } else { :discard }
 }
 
 // The record was either out, or in but after the page's last row.
-fn apply_beyond_page(edit rows: List<Record>, query: Query, change: Change) -> Outcome {
-  last = rows.last() else return :kept
+fn patch_beyond_page(rows: [Record], query: Query, change: Change) -> Patch {
+  last = rows.last() else return :keep
   may_end_in = change.moves.enters or change.moves.stays_in
   may_end_out = change.moves.leaves or change.moves.stays_out
   if not may_end_in {
-    return if may_end_out { :kept } else { :discarded }
+    return if may_end_out { :keep } else { :discard }
   }
 
   may_be_reordered = query.order.any(key => change.changed.has(key.field))
-  if not change.moves.enters and not may_be_reordered { return :kept }
-  if query.order.any(key => change.after.get(key.field) is none) { return :discarded }
-  if precedes(query.order, last, change.after) { return :kept }
+  if not change.moves.enters and not may_be_reordered { return :keep }
+  if query.order.any(key => change.after.get(key.field) is none) { return :discard }
+  if precedes(query.order, last, change.after) { return :keep }
 
-  if may_end_out or not change.after.has_all(query.fields) { return :discarded }
-  rows.pop()
-  insert_in_order(edit rows, query, change.after)
-  :patched
+  if may_end_out or not change.after.has_all(query.fields) { return :discard }
+  :replace(rows.size - 1, change.after)
 }
 
 // Returns none if a field may have changed to a value that isn't known.
