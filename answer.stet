@@ -1,6 +1,9 @@
 // What a query returns, and how to bring that up to date after a change.
 
+part proofs/patches
+
 import ./change { Change, Moves }
+import ./meaning { Table, is_answer, is_in_order, is_list }
 import ./query { Query, precedes }
 import ./record { Record }
 
@@ -11,6 +14,16 @@ pub type Outcome = kept | patched | discarded
 // Patches the answer if it's certain what the query now returns. If the outcome is :discarded, the
 // answer mustn't be used again.
 internal fn Answer.apply(edit self, query: Query, change: Change) -> Outcome {
+  claim every before: Table {
+    every after: Table {
+      if is_answer(query, before, old self) and change.leads(query, before, after) {
+        result == :discarded or is_answer(query, after, self)
+      }
+    }
+  } by {
+    meaning.count_follows(query, before, after, change.after.id)
+  }
+
   match edit self {
     :count(count) => apply_to_count(edit count, change.moves)
     :rows(rows) => apply_to_rows(edit rows, query, change)
@@ -32,6 +45,17 @@ fn apply_to_count(edit count: Size, moves: Moves) -> Outcome {
 }
 
 fn apply_to_rows(edit rows: List<Record>, query: Query, change: Change) -> Outcome {
+  claim every before: Table {
+    every after: Table {
+      if is_list(query, before, old rows) and change.leads(query, before, after) {
+        result == :discarded or is_list(query, after, rows)
+      }
+    }
+  } by {
+    patch_is_right(old rows, query, change, before, after)
+    meaning.order_is_ignored(query, after, patch_for(old rows, query, change).rows(old rows), rows)
+  }
+
   match take patch_for(rows, query, change) {
     :keep => return :kept
     :discard => return :discarded
@@ -102,12 +126,35 @@ fn patch_beyond_page(rows: [Record], query: Query, change: Change) -> Patch {
 
 // Returns none if a field may have changed to a value that isn't known.
 fn patched_row(row: Record, change: Change) -> Record? {
+  claim (result is not none) == change.after.has_all(change.changed)
+  claim if result is some(new) {
+    every field: Text {
+      new.get(field)
+        == if change.changed.has(field) { change.after.get(field) } else { row.get(field) }
+    }
+  }
+
   var patched = row
-  for field in change.changed { patched.put(field, try change.after.get(field)) }
+  for at, field in change.changed {
+    invariant every each in change.changed[..at] { change.after.get(each) is not none }
+    invariant every each: Text {
+      patched.get(each)
+        == if change.changed[..at].has(each) { change.after.get(each) } else { row.get(each) }
+    }
+
+    patched.put(field, try change.after.get(field))
+  }
+
   patched
 }
 
 fn insert_in_order(edit rows: List<Record>, query: Query, take row: Record) {
+  claim is_permutation(rows, old rows + [old row])
+  claim if is_in_order(query.order, old rows) and (old rows).all(other => other.id != old row.id) {
+    is_in_order(query.order, rows)
+  }
+
   at = rows.partition_point(other => precedes(query.order, other, row))
+  proof meaning.fits_between(query.order, rows, at, row)
   rows.insert(at, row)
 }

@@ -1,8 +1,9 @@
 // What a write may have done to one record, as one query sees it.
 
-import ./meaning { is_in, is_known_outside, is_part_of, is_true_of, looks_same }
+import ./meaning { Table, is_in, is_known_outside, is_part_of, is_true_of, looks_same }
 import ./query { Condition, Query }
 import ./record { Record, id_field }
+import ./value { Value }
 import ./write { Write }
 
 // A record is "in" if it exists and meets the query's conditions. Each flag is true unless what's
@@ -30,6 +31,7 @@ pub data Change {
 pub spec fn Change.describes(self, query: Query, before: Record?, after: Record?) -> Bool {
   was_in = is_in(query, before)
   @moves.allows(was_in, is_in(query, after))
+    and (if was_in { before?.id == @after.id })
     and (every field in @changed { query.fields.has(field) })
     and (every field: Text {
       @after.get(field) is none or field == id_field or query.fields.has(field)
@@ -42,6 +44,13 @@ pub spec fn Change.describes(self, query: Query, before: Record?, after: Record?
           }
         }
     }
+}
+
+// Whether a change accounts for all that the query can see of the difference between two tables.
+pub spec fn Change.leads(self, query: Query, before: Table, after: Table) -> Bool {
+  @describes(query, before.get(@after.id), after.get(@after.id)) and every id: Value {
+    id == @after.id or looks_same(query, before.get(id), after.get(id))
+  }
 }
 
 // Returns none if the write can't have made any difference to the query.

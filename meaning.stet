@@ -2,8 +2,12 @@
 //
 // A record here is the server's own, and so is known in full. It's none if it doesn't exist.
 
-import ./query { Query }
-import ./record { Record }
+part proofs/tables
+
+import ./answer { Answer }
+import ./query { Query, SortKey }
+import ./record { Record, id_field }
+import ./value { Value }
 import ./write { Write }
 
 // Whether the record exists and meets all of the query's conditions.
@@ -54,5 +58,69 @@ pub spec fn is_known_outside(query: Query, write: Write) -> Bool {
 spec fn fails_a_condition(query: Query, known: Record) -> Bool {
   any each in query.conditions {
     known.get(each.field) is some(value) and not each.accepts(value)
+  }
+}
+
+// Whether one record sorts before another.
+pub spec fn comes_before(order: [SortKey], a: Record, b: Record) -> Bool {
+  key = order.first() else return a.id < b.id
+  if a.value(key.field) == b.value(key.field) { return comes_before(order[1..], a, b) }
+  if key.is_descending {
+    b.value(key.field) < a.value(key.field)
+  } else {
+    a.value(key.field) < b.value(key.field)
+  }
+}
+
+// All of one table's records on the server, by id.
+pub type Table = SpecMap<Value, Record>
+
+// Whether an answer is what the query returns from a table.
+pub spec fn is_answer(query: Query, table: Table, answer: Answer) -> Bool {
+  match answer {
+    :count(count) => query.is_count and count == count_in(query, table)
+    :rows(rows) => not query.is_count and is_list(query, table, rows)
+  }
+}
+
+pub spec fn count_in(query: Query, table: Table) -> Int {
+  table.entry_list().count(entry => is_in(query, entry.value))
+}
+
+pub spec fn is_list(query: Query, table: Table, rows: [Record]) -> Bool {
+  has_right_rows(query, table, rows) and is_in_order(query.order, rows)
+}
+
+// The rows are records that are in, and are within the limit. A record that's in is only left out
+// if it lies beyond the end of a full page.
+pub spec fn has_right_rows(query: Query, table: Table, rows: [Record]) -> Bool {
+  (every row in rows { is_row(query, row, table.get(row.id)) })
+    and (if query.limit is some(limit) { rows.size <= limit })
+    and every id: Value {
+      if is_in(query, table.get(id)) {
+        rows.any(row => row.id == id) or is_beyond(query, rows, table.get(id))
+      }
+    }
+}
+
+pub spec fn is_beyond(query: Query, rows: [Record], record: Record?) -> Bool {
+  query.limit == rows.size
+    and record is some(real)
+    and every row in rows { comes_before(query.order, row, real) }
+}
+
+// Whether a record is in, and the row holds its id and the query's fields, and nothing else.
+pub spec fn is_row(query: Query, row: Record, record: Record?) -> Bool {
+  is_in(query, record) and record is some(real) and row.id == real.id and every field: Text {
+    row.get(field)
+      == if field == id_field or query.fields.has(field) { some(real.value(field)) } else { none }
+  }
+}
+
+pub spec fn is_in_order(order: [SortKey], rows: [Record]) -> Bool {
+  every j in 0..rows.size {
+    every i in 0..j {
+      rows[i].id != rows[j].id and comes_before(order, rows[i], rows[j])
+    }
   }
 }

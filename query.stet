@@ -1,5 +1,6 @@
 // What a query asks for: which records, in what order, and which of their fields.
 
+import ./meaning { comes_before }
 import ./record { Record }
 import ./value { ToValue, Value }
 
@@ -22,6 +23,7 @@ pub type Query {
   pub readonly limit: Size? = none,
   pub readonly is_count: Bool = false,
 }
+  claim every key in @order { @fields.has(key.field) }
 
 Query is Equal
 
@@ -105,7 +107,11 @@ internal fn Condition.accepts(self, value: Value) -> Bool {
 
 // Whether one row comes before another. Both have to hold the fields that are sorted by.
 internal fn precedes(order: [SortKey], first: Record, second: Record) -> Bool {
-  for key in order {
+  claim result == comes_before(order, first, second)
+
+  for at, key in order {
+    invariant comes_before(order, first, second) == comes_before(order[at..], first, second)
+
     a = first.value(key.field)
     b = second.value(key.field)
     if a != b {

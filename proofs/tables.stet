@@ -1,0 +1,118 @@
+// Lemmas about sort orders, and about the answers that two similar tables give.
+
+part of meaning
+
+pub proof fn is_transitive(order: [SortKey], a: Record, b: Record, c: Record) {
+  claim if comes_before(order, a, b) and comes_before(order, b, c) { comes_before(order, a, c) }
+
+  if order.size > 0 { is_transitive(order[1..], a, b, c) }
+}
+
+pub proof fn is_total(order: [SortKey], a: Record, b: Record) {
+  claim a.id == b.id or comes_before(order, a, b) or comes_before(order, b, a)
+
+  if order.size > 0 { is_total(order[1..], a, b) }
+}
+
+pub spec fn sort_alike(order: [SortKey], a: Record, b: Record) -> Bool {
+  a.id == b.id and every key in order { a.value(key.field) == b.value(key.field) }
+}
+
+pub proof fn only_keys_matter(order: [SortKey], a: Record, b: Record, other: Record) {
+  claim if sort_alike(order, a, b) {
+    comes_before(order, a, other) == comes_before(order, b, other)
+      and comes_before(order, other, a) == comes_before(order, other, b)
+  }
+
+  if order.size > 0 { only_keys_matter(order[1..], a, b, other) }
+}
+
+// A row that fits between its neighbors is in order with all the rest.
+pub proof fn fits_between(order: [SortKey], rows: [Record], at: Int, row: Record) {
+  require 0 <= at <= rows.size
+  require at == 0 or comes_before(order, rows[at - 1], row)
+  require at == rows.size or not comes_before(order, rows[at], row)
+
+  claim if is_in_order(order, rows) and rows.all(other => other.id != row.id) {
+    is_in_order(order, rows[..at] + [row] + rows[at..])
+  }
+
+  if is_in_order(order, rows) and rows.all(other => other.id != row.id) {
+    prove every i in 0..at { comes_before(order, rows[i], row) } by {
+      is_transitive(order, rows[i], rows[at - 1], row)
+    }
+
+    prove every i in at..rows.size { comes_before(order, row, rows[i]) } by {
+      is_total(order, rows[at], row)
+      is_transitive(order, row, rows[at], rows[i])
+    }
+  }
+}
+
+pub proof fn order_is_ignored(query: Query, table: Table, a: [Record], b: [Record]) {
+  claim if is_permutation(a, b) and has_right_rows(query, table, a) {
+    has_right_rows(query, table, b)
+  }
+}
+
+pub proof fn count_without(query: Query, table: Table, id: Value) {
+  claim count_in(query, table)
+    == count_in(query, table.without(id)) + Int(is_in(query, table.get(id)))
+}
+
+pub proof fn counts_agree(query: Query, a: Table, b: Table) {
+  require every id: Value { is_in(query, a.get(id)) == is_in(query, b.get(id)) }
+  decreases a.size() + b.size()
+  claim count_in(query, a) == count_in(query, b)
+
+  if a.size() + b.size() > 0 {
+    id = if a.size() > 0 { a.keys()[0] } else { b.keys()[0] }
+    count_without(query, a, id)
+    count_without(query, b, id)
+    counts_agree(query, a.without(id), b.without(id))
+  }
+}
+
+pub proof fn count_follows(query: Query, before: Table, after: Table, id: Value) {
+  claim if every other: Value {
+    other == id or looks_same(query, before.get(other), after.get(other))
+  } {
+    count_in(query, after) - Int(is_in(query, after.get(id)))
+      == count_in(query, before) - Int(is_in(query, before.get(id)))
+  }
+
+  if every other: Value {
+    other == id or looks_same(query, before.get(other), after.get(other))
+  } {
+    count_without(query, before, id)
+    count_without(query, after, id)
+    counts_agree(query, before.without(id), after.without(id))
+  }
+}
+
+// If a query can't tell two states of a record apart, a list stands in the same relation to both.
+pub proof fn looks_carry_over(query: Query, rows: [Record], a: Record?, b: Record?) {
+  require looks_same(query, a, b)
+  claim every row in rows {
+    if is_row(query, row, a) { is_row(query, row, b) }
+  }
+
+  claim if is_in(query, a) and is_beyond(query, rows, a) { is_beyond(query, rows, b) }
+
+  if is_in(query, a) and a is some(first) and b is some(second) {
+    keys_carry_over(query.order, rows, first, second)
+  }
+}
+
+pub proof fn keys_carry_over(order: [SortKey], rows: [Record], a: Record, b: Record) {
+  require sort_alike(order, a, b)
+  claim every row in rows { comes_before(order, row, a) == comes_before(order, row, b) } by {
+    only_keys_matter(order, a, b, row)
+  }
+}
+
+pub proof fn is_no_later(order: [SortKey], a: Record, b: Record, c: Record) {
+  claim if not comes_before(order, b, a) and comes_before(order, b, c) { comes_before(order, a, c) }
+
+  if order.size > 0 { is_no_later(order[1..], a, b, c) }
+}
