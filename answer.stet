@@ -14,6 +14,7 @@ pub type Outcome = kept | patched | discarded
 // Patches the answer if it's certain what the query now returns. If the outcome is :discarded, the
 // answer mustn't be used again.
 internal fn Answer.apply(edit self, query: Query, change: Change) -> Outcome {
+  claim if result != :patched { identical(self, old self) }
   claim every before: Table {
     every after: Table {
       if is_answer(query, before, old self) and change.leads(query, before, after) {

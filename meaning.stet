@@ -124,3 +124,14 @@ pub spec fn is_in_order(order: [SortKey], rows: [Record]) -> Bool {
     }
   }
 }
+
+// Whether a write is a true account of how the query's table went from `before` to `after`.
+pub spec fn is_step(query: Query, write: Write, before: Table, after: Table) -> Bool {
+  every id: Value {
+    if write.table == query.table and id == write.after.id {
+      is_true_of(write, before.get(id), after.get(id))
+    } else {
+      identical(before.get(id), after.get(id))
+    }
+  }
+}

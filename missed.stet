@@ -3,8 +3,11 @@
 // The server may have answered before or after any of them. So for each record this keeps one
 // Change, which leads to the record's latest state from every state that the reply might show.
 
+part proofs/catching_up
+
 import ./answer { Answer, Outcome }
 import ./change { Change, Moves, change_for }
+import ./meaning { Table, is_answer, is_known_outside, is_step, looks_same }
 import ./query { Query }
 import ./record { Record }
 import ./value { Value }
@@ -16,9 +19,33 @@ pub type Missed {
   has_gap: Bool = false,
 }
 
+// Whether a reply that was read from the table `seen` can catch up with the table `now`.
+pub spec fn Missed.leads(self, query: Query, seen: Table, now: Table) -> Bool {
+  @has_gap or every id: Value { @covers(query, id, seen.get(id), now.get(id)) }
+}
+
+spec fn Missed.covers(self, query: Query, id: Value, seen: Record?, now: Record?) -> Bool {
+  change = @changes.get(id) else return looks_same(query, seen, now)
+  change.after.id == id and change.describes(query, seen, now) and change.describes(query, now, now)
+}
+
 pub fn Missed.new() -> Missed { Missed {} }
 
 pub fn Missed.add(edit self, query: Query, write: Write) {
+  claim if write.table != query.table or is_known_outside(query, write) {
+    identical(self, old self)
+  }
+
+  claim every seen: Table {
+    every before: Table {
+      every after: Table {
+        if (old self).leads(query, seen, before) and is_step(query, write, before, after) {
+          @leads(query, seen, after)
+        }
+      }
+    }
+  }
+
   latest = change_for(query, write) else return
   id = latest.after.id
   whole = if @changes.get(id) is some(earlier) { joined(query, earlier, latest) } else { latest }
@@ -29,14 +56,36 @@ pub fn Missed.add_gap(edit self) { @has_gap = true }
 
 // Brings a reply up to date. If the outcome is :discarded, the reply mustn't be used.
 pub fn Missed.catch_up(self, query: Query, edit reply: Answer) -> Outcome {
+  claim every seen: Table {
+    every now: Table {
+      if @leads(query, seen, now) and is_answer(query, seen, old reply) {
+        result == :discarded or is_answer(query, now, reply)
+      }
+    }
+  } by {
+    if result != :discarded { last_change_arrives(self, query, seen, now, reply) }
+  }
+
   if @has_gap { return :discarded }
 
   var outcome = Outcome.kept
-  for _, change in @changes {
-    match reply.apply(query, change) {
+  for at in 0..@changes.size {
+    invariant outcome != :discarded and @has_caught_up(query, old reply, at, reply)
+
+    match reply.apply(query, @changes.value_at(at)) {
       :kept => {}
       :patched => outcome = :patched
       :discarded => return :discarded
+    }
+
+    prove every seen: Table {
+      every now: Table {
+        if @leads(query, seen, now) and is_answer(query, seen, old reply) {
+          is_answer(query, mixed(seen, now, @changes.keys()[..at + 1]), reply)
+        }
+      }
+    } by {
+      next_change_leads(self, query, seen, now, at)
     }
   }
 
@@ -53,6 +102,19 @@ fn or_already_seen(take change: Change) -> Change {
 
 // Returns one change that stands for two changes to the same record, made in turn.
 fn joined(query: Query, first: Change, second: Change) -> Change {
+  claim result.after.id == second.after.id or first.after.id != second.after.id
+  claim every start: Record? {
+    every middle: Record? {
+      every end: Record? {
+        if first.after.id == second.after.id
+            and first.describes(query, start, middle)
+            and second.describes(query, middle, end) {
+          result.describes(query, start, end)
+        }
+      }
+    }
+  }
+
   a = first.moves
   b = second.moves
   moves = Moves {
@@ -69,6 +131,14 @@ fn joined(query: Query, first: Change, second: Change) -> Change {
 
   var after = second.after
   for field in query.fields {
+    invariant after.id == second.after.id or first.after.id != second.after.id
+    invariant every each: Text {
+      after.get(each) == second.after.get(each)
+        or (query.fields.has(each)
+          and not second.changed.has(each)
+          and after.get(each) == first.after.get(each))
+    }
+
     if not second.changed.has(field) and first.after.get(field) is some(value) {
       after.put(field, value)
     }

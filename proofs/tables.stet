@@ -116,3 +116,23 @@ pub proof fn is_no_later(order: [SortKey], a: Record, b: Record, c: Record) {
 
   if order.size > 0 { is_no_later(order[1..], a, b, c) }
 }
+
+pub proof fn answers_carry_over(query: Query, a: Table, b: Table, answer: Answer) {
+  require every id: Value { looks_same(query, a.get(id), b.get(id)) }
+  claim if is_answer(query, a, answer) { is_answer(query, b, answer) }
+
+  counts_agree(query, a, b)
+  if answer is :rows(rows) and has_right_rows(query, a, rows) {
+    prove every row in rows { is_row(query, row, b.get(row.id)) } by {
+      looks_carry_over(query, rows, a.get(row.id), b.get(row.id))
+    }
+
+    prove every id: Value {
+      if is_in(query, b.get(id)) {
+        rows.any(row => row.id == id) or is_beyond(query, rows, b.get(id))
+      }
+    } by {
+      looks_carry_over(query, rows, a.get(id), b.get(id))
+    }
+  }
+}
