@@ -15,11 +15,9 @@ pub type Outcome = kept | patched | discarded
 // answer mustn't be used again.
 internal fn Answer.apply(edit self, query: Query, change: Change) -> Outcome {
   claim if result != :patched { identical(self, old self) }
-  claim every before: Table {
-    every after: Table {
-      if is_answer(query, before, old self) and change.leads(query, before, after) {
-        result == :discarded or is_answer(query, after, self)
-      }
+  claim every before: Table, after: Table {
+    if is_answer(query, before, old self) and change.leads(query, before, after) {
+      result == :discarded or is_answer(query, after, self)
     }
   } by {
     meaning.count_follows(query, before, after, change.after.id)
@@ -46,11 +44,9 @@ fn apply_to_count(edit count: Size, moves: Moves) -> Outcome {
 }
 
 fn apply_to_rows(edit rows: List<Record>, query: Query, change: Change) -> Outcome {
-  claim every before: Table {
-    every after: Table {
-      if is_list(query, before, old rows) and change.leads(query, before, after) {
-        result == :discarded or is_list(query, after, rows)
-      }
+  claim every before: Table, after: Table {
+    if is_list(query, before, old rows) and change.leads(query, before, after) {
+      result == :discarded or is_list(query, after, rows)
     }
   } by {
     patch_is_right(old rows, query, change, before, after)

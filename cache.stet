@@ -1,7 +1,10 @@
 // The remembered results, and the fetches that are under way.
 
+part proofs/reporting
+
 import ./answer { Answer, Outcome }
 import ./change { change_for }
+import ./meaning { Table, is_answer, is_known_outside, is_step }
 import ./missed { Missed }
 import ./query { Query }
 import ./reply { BadReply, accept }
@@ -14,6 +17,24 @@ pub type Cache {
   // The table of each write that has been sent and not yet finished.
   pending: Map<PendingWrite, Text> = Map(),
   next_ticket: Int = 0,
+}
+  // Only a reply or a write puts anything new in a result.
+  claim every pub method except [finish_fetch, finish_write, report] {
+    every query: Query {
+      @get(query) is none or identical(@get(query), (old self).get(query))
+    }
+  }
+
+// Whether the query's result, if it has one, is what it returns from the table.
+pub spec fn Cache.is_right(self, query: Query, table: Table) -> Bool {
+  if @get(query) is some(answer) { is_answer(query, table, answer) }
+}
+
+// Whether a fetch is ready for a reply that was read from `seen`, when the table has become `now`.
+pub spec fn Cache.is_ready(self, fetch: Fetch, query: Query, seen: Table, now: Table) -> Bool {
+  @flights.get(fetch) is some(flight)
+    and flight.query == query
+    and flight.missed.leads(query, seen, now)
 }
 
 // Stands for one request to the server. Use it only with the cache that it came from.
@@ -56,6 +77,8 @@ pub fn Cache.forget(edit self, query: Query) { @results.swap_remove(query) }
 // Call this before sending the request, so that no write slips by in between. End every fetch with
 // `finish_fetch` or `cancel_fetch`, since it collects writes until then.
 pub fn Cache.start_fetch(edit self, take query: Query) -> Fetch {
+  claim every table: Table { @is_ready(result, old query, table, table) }
+
   fetch = Fetch { ticket: @next_ticket }
   @next_ticket += 1
   @flights[fetch] = Flight { query, missed: Missed() }
@@ -66,6 +89,15 @@ pub fn Cache.start_fetch(edit self, take query: Query) -> Fetch {
 // :patched. A reply that's refused ends the fetch too.
 pub fn Cache.finish_fetch(edit self, fetch: Fetch, reply: Answer) -> Arrival
     fails BadReply | FetchEnded {
+  claim every query: Query, seen: Table, now: Table {
+    if (old self).is_ready(fetch, query, seen, now) and is_answer(query, seen, reply) {
+      (if (old self).is_right(query, now) { @is_right(query, now) })
+        and if succeeds and result is :kept | :patched {
+          @get(query) is not none and @is_right(query, now)
+        }
+    }
+  }
+
   if @flights.get(fetch)?.held is not none { fail FetchEnded {} }
   flight = @flights.swap_remove(fetch) else fail FetchEnded {}
   answer = accept(flight.query, reply)
@@ -83,6 +115,18 @@ pub fn Cache.finish_fetch(edit self, fetch: Fetch, reply: Answer) -> Arrival
 }
 
 fn Cache.settle(edit self, query: Query, missed: Missed, take reply: Answer) -> Outcome {
+  claim every other: Query {
+    (other == query and result != :discarded) or identical(@get(other), (old self).get(other))
+  }
+
+  claim every seen: Table, now: Table {
+    if missed.leads(query, seen, now)
+        and is_answer(query, seen, old reply)
+        and result != :discarded {
+      @get(query) is some(fresh) and is_answer(query, now, fresh)
+    }
+  }
+
   var answer = reply
   outcome = missed.catch_up(query, edit answer)
   if outcome != :discarded { @results[query] = answer }
@@ -96,20 +140,133 @@ pub fn Cache.cancel_fetch(edit self, fetch: Fetch) { @flights.swap_remove(fetch)
 // result that it patched or discarded. Report each write once, and those to one record in the order
 // that the server made them.
 pub fn Cache.report(edit self, write: Write) -> ignorable List<Notice> {
-  for _, edit flight in @flights { flight.missed.add(flight.query, write) }
+  // Whatever really happened, a result that's still fresh is still right.
+  claim every query: Query, before: Table, after: Table {
+    if (old self).is_right(query, before) and is_step(query, write, before, after) {
+      @is_right(query, after)
+    }
+  }
+
+  // A write that's known to be outside a query leaves its result as it was.
+  claim every query: Query {
+    if write.table != query.table or is_known_outside(query, write) {
+      identical(@get(query), (old self).get(query))
+    }
+  }
+
+  // No result changes without a notice.
+  claim every query: Query {
+    identical(@get(query), (old self).get(query)) or result.has(Notice {
+      query,
+      outcome: if @get(query) is none { :discarded } else { :patched },
+    })
+  }
+
+  claim every fetch: Fetch, query: Query, seen: Table, before: Table, after: Table {
+    if (old self).is_ready(fetch, query, seen, before) and is_step(query, write, before, after) {
+      @is_ready(fetch, query, seen, after)
+    }
+  }
+
+  add_to_flights(edit @flights, write)
+  notices = apply_to_results(edit @results, write)
+  remove_discarded(edit @results, notices)
+  notices
+}
+
+fn add_to_flights(edit flights: Map<Fetch, Flight>, write: Write) {
+  claim every fetch: Fetch {
+    has_taken_in(write, (old flights).get(fetch), flights.get(fetch))
+  }
+
+  for _, edit flight in flights {
+    invariant every fetch: Fetch {
+      if _rest.has(fetch) {
+        identical(flights.get(fetch), (old flights).get(fetch))
+      } else {
+        has_taken_in(write, (old flights).get(fetch), flights.get(fetch))
+      }
+    }
+
+    flight.missed.add(flight.query, write)
+  }
+}
+
+fn apply_to_results(edit results: Map<Query, Answer>, write: Write) -> List<Notice> {
+  claim every query: Query {
+    has_followed(
+      query,
+      write,
+      (old results).get(query),
+      results.get(query),
+      outcome_in(result, query),
+    )
+  }
 
   var notices = List<Notice>()
-  for query, edit answer in @results {
-    change = change_for(query, write) else continue
-    outcome = answer.apply(query, change)
+  for query, edit answer in results {
+    invariant every each: Query {
+      if _rest.has(each) {
+        identical(results.get(each), (old results).get(each)) and outcome_in(notices, each) == :kept
+      } else {
+        has_followed(
+          each,
+          write,
+          (old results).get(each),
+          results.get(each),
+          outcome_in(notices, each),
+        )
+      }
+    }
+
+    outcome = follow(edit answer, query, write)
     if outcome != :kept { notices.push(Notice { query, outcome }) }
   }
 
-  for notice in notices {
-    if notice.outcome == :discarded { @results.swap_remove(notice.query) }
+  notices
+}
+
+fn follow(edit answer: Answer, query: Query, write: Write) -> Outcome {
+  claim has_followed(query, write, old answer, answer, result) by {
+    prove every before: Table, after: Table {
+      if is_answer(query, before, old answer) and is_step(query, write, before, after) {
+        result == :discarded or is_answer(query, after, answer)
+      }
+    } by {
+      if change_for(query, write) is some(change) {
+        prove change.leads(query, before, after)
+      } else {
+        meaning.answers_carry_over(query, before, after, answer)
+      }
+    }
   }
 
-  notices
+  change = change_for(query, write) else return :kept
+  answer.apply(query, change)
+}
+
+fn remove_discarded(edit results: Map<Query, Answer>, notices: [Notice]) {
+  claim every query: Query {
+    identical(
+      results.get(query),
+      if outcome_in(notices, query) == :discarded { none } else { (old results).get(query) },
+    )
+  }
+
+  for at, notice in notices {
+    invariant every query: Query {
+      identical(
+        results.get(query),
+        if outcome_in(notices[..at], query) == :discarded {
+          none
+        } else {
+          (old results).get(query)
+        },
+      )
+    }
+
+    if notice.outcome == :discarded { results.swap_remove(notice.query) }
+  }
 }
 
 // Call this before sending a write, since a reply can show the write before the app hears that it

@@ -57,13 +57,11 @@ pub spec fn Change.leads(self, query: Query, before: Table, after: Table) -> Boo
 pub fn change_for(query: Query, write: Write) -> Change? {
   claim if query.table != write.table or is_known_outside(query, write) { result is none }
   claim if result is some(change) { change.after.id == write.after.id }
-  claim every before: Record? {
-    every after: Record? {
-      if query.table == write.table and is_true_of(write, before, after) {
-        match result {
-          some(change) => change.describes(query, before, after)
-          none => looks_same(query, before, after)
-        }
+  claim every before: Record?, after: Record? {
+    if query.table == write.table and is_true_of(write, before, after) {
+      match result {
+        some(change) => change.describes(query, before, after)
+        none => looks_same(query, before, after)
       }
     }
   }
@@ -90,12 +88,8 @@ pub fn change_for(query: Query, write: Write) -> Change? {
 }
 
 fn moves_for(query: Query, write: Write) -> Moves {
-  claim every before: Record? {
-    every after: Record? {
-      if is_true_of(write, before, after) {
-        result.allows(is_in(query, before), is_in(query, after))
-      }
-    }
+  claim every before: Record?, after: Record? {
+    if is_true_of(write, before, after) { result.allows(is_in(query, before), is_in(query, after)) }
   }
 
   conditions = query.conditions

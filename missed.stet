@@ -29,20 +29,22 @@ spec fn Missed.covers(self, query: Query, id: Value, seen: Record?, now: Record?
   change.after.id == id and change.describes(query, seen, now) and change.describes(query, now, now)
 }
 
-pub fn Missed.new() -> Missed { Missed {} }
+pub fn Missed.new() -> Missed {
+  claim every query: Query {
+    every table: Table { result.leads(query, table, table) }
+  }
+
+  Missed {}
+}
 
 pub fn Missed.add(edit self, query: Query, write: Write) {
   claim if write.table != query.table or is_known_outside(query, write) {
     identical(self, old self)
   }
 
-  claim every seen: Table {
-    every before: Table {
-      every after: Table {
-        if (old self).leads(query, seen, before) and is_step(query, write, before, after) {
-          @leads(query, seen, after)
-        }
-      }
+  claim every seen: Table, before: Table, after: Table {
+    if (old self).leads(query, seen, before) and is_step(query, write, before, after) {
+      @leads(query, seen, after)
     }
   }
 
@@ -56,11 +58,9 @@ pub fn Missed.add_gap(edit self) { @has_gap = true }
 
 // Brings a reply up to date. If the outcome is :discarded, the reply mustn't be used.
 pub fn Missed.catch_up(self, query: Query, edit reply: Answer) -> Outcome {
-  claim every seen: Table {
-    every now: Table {
-      if @leads(query, seen, now) and is_answer(query, seen, old reply) {
-        result == :discarded or is_answer(query, now, reply)
-      }
+  claim every seen: Table, now: Table {
+    if @leads(query, seen, now) and is_answer(query, seen, old reply) {
+      result == :discarded or is_answer(query, now, reply)
     }
   } by {
     if result != :discarded { last_change_arrives(self, query, seen, now, reply) }
@@ -78,11 +78,9 @@ pub fn Missed.catch_up(self, query: Query, edit reply: Answer) -> Outcome {
       :discarded => return :discarded
     }
 
-    prove every seen: Table {
-      every now: Table {
-        if @leads(query, seen, now) and is_answer(query, seen, old reply) {
-          is_answer(query, mixed(seen, now, @changes.keys()[..at + 1]), reply)
-        }
+    prove every seen: Table, now: Table {
+      if @leads(query, seen, now) and is_answer(query, seen, old reply) {
+        is_answer(query, mixed(seen, now, @changes.keys()[..at + 1]), reply)
       }
     } by {
       next_change_leads(self, query, seen, now, at)
@@ -103,15 +101,11 @@ fn or_already_seen(take change: Change) -> Change {
 // Returns one change that stands for two changes to the same record, made in turn.
 fn joined(query: Query, first: Change, second: Change) -> Change {
   claim result.after.id == second.after.id or first.after.id != second.after.id
-  claim every start: Record? {
-    every middle: Record? {
-      every end: Record? {
-        if first.after.id == second.after.id
-            and first.describes(query, start, middle)
-            and second.describes(query, middle, end) {
-          result.describes(query, start, end)
-        }
-      }
+  claim every start: Record?, middle: Record?, end: Record? {
+    if first.after.id == second.after.id
+        and first.describes(query, start, middle)
+        and second.describes(query, middle, end) {
+      result.describes(query, start, end)
     }
   }
 

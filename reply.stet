@@ -2,6 +2,7 @@
 // server ran some other query, and then patches would drift away from what it returns.
 
 import ./answer { Answer }
+import ./meaning { Table, is_answer, is_list }
 import ./query { Query, precedes }
 import ./record { Record }
 import ./value { Value }
@@ -31,21 +32,42 @@ BadReply is Shown {
 // Returns the reply without the fields that the query doesn't use, since nothing would keep those
 // up to date.
 internal fn accept(query: Query, reply: Answer) -> Answer fails BadReply {
+  claim every table: Table {
+    if is_answer(query, table, reply) { succeeds and is_answer(query, table, result) }
+  }
+
   match reply {
     :count(count) if query.is_count => :count(count)
     :rows(rows) if not query.is_count => {
       check_rows(query, rows)
-      :rows(rows.map(row => row.only(query.fields)))
+      :rows(trimmed(query, rows))
     }
     else => fail :wrong_kind
   }
 }
 
+fn trimmed(query: Query, rows: [Record]) -> List<Record> {
+  claim every table: Table {
+    if is_list(query, table, rows) { is_list(query, table, result) }
+  } by {
+    prove every i in 0..rows.size { result[i].get(record.id_field) == rows[i].id }
+    meaning.equal_rows_carry_over(query, table, rows, result)
+  }
+
+  rows.map(row => row.only(query.fields))
+}
+
 fn check_rows(query: Query, rows: [Record]) fails BadReply {
+  claim every table: Table {
+    if is_list(query, table, rows) { succeeds }
+  }
+
   if query.limit is some(limit) and rows.size > limit { fail :too_many_rows }
 
   var ids = Set<Value>()
   for at, row in rows {
+    invariant every id in ids { rows[..at].any(earlier => earlier.id == id) }
+
     if query.fields.first_where(field => row.get(field) is none) is some(field) {
       fail :missing_field(at, field)
     }

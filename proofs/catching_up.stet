@@ -18,11 +18,9 @@ spec fn mixed(seen: Table, now: Table, ids: [Value]) -> Table {
 spec fn Missed.has_caught_up(self, query: Query, reply: Answer, done: Int, answer: Answer) -> Bool {
   require 0 <= done <= @changes.size
 
-  every seen: Table {
-    every now: Table {
-      if @leads(query, seen, now) and is_answer(query, seen, reply) {
-        is_answer(query, mixed(seen, now, @changes.keys()[..done]), answer)
-      }
+  every seen: Table, now: Table {
+    if @leads(query, seen, now) and is_answer(query, seen, reply) {
+      is_answer(query, mixed(seen, now, @changes.keys()[..done]), answer)
     }
   }
 }

@@ -136,3 +136,31 @@ pub proof fn answers_carry_over(query: Query, a: Table, b: Table, answer: Answer
     }
   }
 }
+
+pub proof fn equal_rows_carry_over(query: Query, table: Table, a: [Record], b: [Record]) {
+  require is_list(query, table, a), a.size == b.size
+  require every i in 0..a.size {
+    a[i].id == b[i].id and every field: Text { a[i].get(field) == b[i].get(field) }
+  }
+
+  claim is_list(query, table, b)
+
+  prove every j in 0..b.size {
+    every i in 0..j { comes_before(query.order, b[i], b[j]) }
+  } by {
+    only_keys_matter(query.order, a[i], b[i], a[j])
+    only_keys_matter(query.order, a[j], b[j], b[i])
+  }
+
+  prove every id: Value {
+    if table.get(id) is some(real) and is_beyond(query, a, real) {
+      every i in 0..b.size { comes_before(query.order, b[i], real) }
+    }
+  } by {
+    if table.get(id) is some(real) and is_beyond(query, a, real) {
+      prove every i in 0..b.size { comes_before(query.order, b[i], real) } by {
+        only_keys_matter(query.order, a[i], b[i], real)
+      }
+    }
+  }
+}

@@ -1,0 +1,43 @@
+// The terms in which the steps of `Cache.report` say what they do.
+
+part of cache
+
+spec fn outcome_in(notices: [Notice], query: Query) -> Outcome {
+  if notices.has(Notice { query, outcome: :discarded }) { return :discarded }
+  if notices.has(Notice { query, outcome: :patched }) { :patched } else { :kept }
+}
+
+// Whether a remembered result, if there was one, has been brought up to date with a write.
+spec fn has_followed(
+  query: Query,
+  write: Write,
+  earlier: Answer?,
+  later: Answer?,
+  outcome: Outcome,
+) -> Bool {
+  first = earlier else return later is none and outcome == :kept
+  second = later else return false
+  (outcome == :patched or identical(first, second))
+    and (if write.table != query.table or is_known_outside(query, write) { outcome == :kept })
+    and every before: Table, after: Table {
+      if is_answer(query, before, first) and is_step(query, write, before, after) {
+        outcome == :discarded or is_answer(query, after, second)
+      }
+    }
+}
+
+// Whether a fetch, if it's under way, has added a write to those that it missed.
+spec fn has_taken_in(write: Write, earlier: Flight?, later: Flight?) -> Bool {
+  first = earlier else return later is none
+  second = later else return false
+  query = first.query
+  second.query == query
+    and (if write.table != query.table or is_known_outside(query, write) {
+      identical(first, second)
+    })
+    and every seen: Table, before: Table, after: Table {
+      if first.missed.leads(query, seen, before) and is_step(query, write, before, after) {
+        second.missed.leads(query, seen, after)
+      }
+    }
+}
