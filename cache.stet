@@ -18,6 +18,10 @@ pub type Cache {
   pending: Map<PendingWrite, Text> = Map(),
   next_ticket: Int = 0,
 }
+  claim every fetch: Fetch {
+    if @flights.has(fetch) { fetch.ticket < @next_ticket }
+  }
+
   // Only a reply or a write puts anything new in a result.
   claim every pub method except [finish_fetch, finish_write, report] {
     every query: Query {
@@ -66,6 +70,10 @@ FetchEnded is Shown {
   fn text(self) -> Text { "the fetch was already finished or canceled" }
 }
 
+pub spec fn Cache.has_missed_nothing(self, fetch: Fetch, query: Query) -> Bool {
+  @flights.get(fetch) is some(flight) and flight.query == query and flight.missed.is_empty()
+}
+
 pub fn Cache.new() -> Cache { Cache {} }
 
 // Returns the query's result if it's fresh, or none if it has to be fetched.
@@ -77,6 +85,7 @@ pub fn Cache.forget(edit self, query: Query) { @results.swap_remove(query) }
 // Call this before sending the request, so that no write slips by in between. End every fetch with
 // `finish_fetch` or `cancel_fetch`, since it collects writes until then.
 pub fn Cache.start_fetch(edit self, take query: Query) -> Fetch {
+  claim not (old @flights).has(result) and @has_missed_nothing(result, old query)
   claim every table: Table { @is_ready(result, old query, table, table) }
 
   fetch = Fetch { ticket: @next_ticket }
@@ -98,6 +107,14 @@ pub fn Cache.finish_fetch(edit self, fetch: Fetch, reply: Answer) -> Arrival
     }
   }
 
+  claim every query: Query {
+    if succeeds and (old self).has_missed_nothing(fetch, query) { result is :kept | :held }
+  }
+
+  claim every other: Query {
+    (old @flights).get(fetch)?.query == other or identical(@get(other), (old self).get(other))
+  }
+
   if @flights.get(fetch)?.held is not none { fail FetchEnded {} }
   flight = @flights.swap_remove(fetch) else fail FetchEnded {}
   answer = accept(flight.query, reply)
@@ -115,6 +132,7 @@ pub fn Cache.finish_fetch(edit self, fetch: Fetch, reply: Answer) -> Arrival
 }
 
 fn Cache.settle(edit self, query: Query, missed: Missed, take reply: Answer) -> Outcome {
+  claim if missed.is_empty() { result == :kept }
   claim every other: Query {
     (other == query and result != :discarded) or identical(@get(other), (old self).get(other))
   }
@@ -149,9 +167,7 @@ pub fn Cache.report(edit self, write: Write) -> ignorable List<Notice> {
 
   // A write that's known to be outside a query leaves its result as it was.
   claim every query: Query {
-    if write.table != query.table or is_known_outside(query, write) {
-      identical(@get(query), (old self).get(query))
-    }
+    if is_known_outside(query, write) { identical(@get(query), (old self).get(query)) }
   }
 
   // No result changes without a notice.
@@ -165,6 +181,12 @@ pub fn Cache.report(edit self, write: Write) -> ignorable List<Notice> {
   claim every fetch: Fetch, query: Query, seen: Table, before: Table, after: Table {
     if (old self).is_ready(fetch, query, seen, before) and is_step(query, write, before, after) {
       @is_ready(fetch, query, seen, after)
+    }
+  }
+
+  claim every fetch: Fetch, query: Query {
+    if (old self).has_missed_nothing(fetch, query) and is_known_outside(query, write) {
+      @has_missed_nothing(fetch, query)
     }
   }
 

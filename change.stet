@@ -55,7 +55,7 @@ pub spec fn Change.leads(self, query: Query, before: Table, after: Table) -> Boo
 
 // Returns none if the write can't have made any difference to the query.
 pub fn change_for(query: Query, write: Write) -> Change? {
-  claim if query.table != write.table or is_known_outside(query, write) { result is none }
+  claim if is_known_outside(query, write) { result is none }
   claim if result is some(change) { change.after.id == write.after.id }
   claim every before: Record?, after: Record? {
     if query.table == write.table and is_true_of(write, before, after) {

@@ -49,10 +49,12 @@ pub spec fn is_true_of(write: Write, before: Record?, after: Record?) -> Bool {
     }
 }
 
-// Whether a write shows that its record was outside the query on both sides.
+// Whether a write is to another table, or shows that its record was outside the query on both
+// sides.
 pub spec fn is_known_outside(query: Query, write: Write) -> Bool {
-  (write.existed == false or fails_a_condition(query, write.before))
-    and (write.exists == false or fails_a_condition(query, write.after))
+  write.table != query.table
+    or ((write.existed == false or fails_a_condition(query, write.before))
+      and (write.exists == false or fails_a_condition(query, write.after)))
 }
 
 spec fn fails_a_condition(query: Query, known: Record) -> Bool {

@@ -29,7 +29,10 @@ spec fn Missed.covers(self, query: Query, id: Value, seen: Record?, now: Record?
   change.after.id == id and change.describes(query, seen, now) and change.describes(query, now, now)
 }
 
+pub spec fn Missed.is_empty(self) -> Bool { @changes.is_empty() and not @has_gap }
+
 pub fn Missed.new() -> Missed {
+  claim result.is_empty()
   claim every query: Query {
     every table: Table { result.leads(query, table, table) }
   }
@@ -38,9 +41,7 @@ pub fn Missed.new() -> Missed {
 }
 
 pub fn Missed.add(edit self, query: Query, write: Write) {
-  claim if write.table != query.table or is_known_outside(query, write) {
-    identical(self, old self)
-  }
+  claim if is_known_outside(query, write) { identical(self, old self) }
 
   claim every seen: Table, before: Table, after: Table {
     if (old self).leads(query, seen, before) and is_step(query, write, before, after) {
@@ -58,6 +59,7 @@ pub fn Missed.add_gap(edit self) { @has_gap = true }
 
 // Brings a reply up to date. If the outcome is :discarded, the reply mustn't be used.
 pub fn Missed.catch_up(self, query: Query, edit reply: Answer) -> Outcome {
+  claim if @is_empty() { result == :kept }
   claim every seen: Table, now: Table {
     if @leads(query, seen, now) and is_answer(query, seen, old reply) {
       result == :discarded or is_answer(query, now, reply)
@@ -70,6 +72,7 @@ pub fn Missed.catch_up(self, query: Query, edit reply: Answer) -> Outcome {
 
   var outcome = Outcome.kept
   for at in 0..@changes.size {
+    invariant at > 0 or outcome == :kept
     invariant outcome != :discarded and @has_caught_up(query, old reply, at, reply)
 
     match reply.apply(query, @changes.value_at(at)) {

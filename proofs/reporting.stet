@@ -18,7 +18,7 @@ spec fn has_followed(
   first = earlier else return later is none and outcome == :kept
   second = later else return false
   (outcome == :patched or identical(first, second))
-    and (if write.table != query.table or is_known_outside(query, write) { outcome == :kept })
+    and (if is_known_outside(query, write) { outcome == :kept })
     and every before: Table, after: Table {
       if is_answer(query, before, first) and is_step(query, write, before, after) {
         outcome == :discarded or is_answer(query, after, second)
@@ -32,9 +32,7 @@ spec fn has_taken_in(write: Write, earlier: Flight?, later: Flight?) -> Bool {
   second = later else return false
   query = first.query
   second.query == query
-    and (if write.table != query.table or is_known_outside(query, write) {
-      identical(first, second)
-    })
+    and (if is_known_outside(query, write) { identical(first, second) })
     and every seen: Table, before: Table, after: Table {
       if first.missed.leads(query, seen, before) and is_step(query, write, before, after) {
         second.missed.leads(query, seen, after)
