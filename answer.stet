@@ -134,10 +134,6 @@ fn patched_row(row: Record, change: Change) -> Record? {
   var patched = row
   for at, field in change.changed {
     invariant every each in change.changed[..at] { change.after.get(each) is not none }
-    invariant every each: Text {
-      patched.get(each)
-        == if change.changed[..at].has(each) { change.after.get(each) } else { row.get(each) }
-    }
 
     patched.put(field, try change.after.get(field))
   }

@@ -255,9 +255,7 @@ fn follow(edit answer: Answer, query: Query, write: Write) -> Outcome {
         result == :discarded or is_answer(query, after, answer)
       }
     } by {
-      if change_for(query, write) is some(change) {
-        prove change.leads(query, before, after)
-      } else {
+      if change_for(query, write) is none {
         meaning.answers_carry_over(query, before, after, answer)
       }
     }
@@ -275,18 +273,7 @@ fn remove_discarded(edit results: Map<Query, Answer>, notices: [Notice]) {
     )
   }
 
-  for at, notice in notices {
-    invariant every query: Query {
-      identical(
-        results.get(query),
-        if outcome_in(notices[..at], query) == :discarded {
-          none
-        } else {
-          (old results).get(query)
-        },
-      )
-    }
-
+  for notice in notices {
     if notice.outcome == :discarded { results.swap_remove(notice.query) }
   }
 }

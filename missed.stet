@@ -72,7 +72,6 @@ pub fn Missed.catch_up(self, query: Query, edit reply: Answer) -> Outcome {
 
   var outcome = Outcome.kept
   for at in 0..@changes.size {
-    invariant at > 0 or outcome == :kept
     invariant outcome != :discarded and @has_caught_up(query, old reply, at, reply)
 
     match reply.apply(query, @changes.value_at(at)) {
@@ -128,7 +127,6 @@ fn joined(query: Query, first: Change, second: Change) -> Change {
 
   var after = second.after
   for field in query.fields {
-    invariant after.id == second.after.id or first.after.id != second.after.id
     invariant every each: Text {
       after.get(each) == second.after.get(each)
         or (query.fields.has(each)

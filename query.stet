@@ -109,9 +109,7 @@ internal fn Condition.accepts(self, value: Value) -> Bool {
 internal fn precedes(order: [SortKey], first: Record, second: Record) -> Bool {
   claim result == comes_before(order, first, second)
 
-  for at, key in order {
-    invariant comes_before(order, first, second) == comes_before(order[at..], first, second)
-
+  for key in order {
     a = first.value(key.field)
     b = second.value(key.field)
     if a != b {

@@ -47,11 +47,7 @@ internal fn Record.only(self, fields: [Text]) -> Record {
   }
 
   var record = Record(@id)
-  for at, field in fields {
-    invariant every each: Text {
-      record.get(each) == if each == id_field or fields[..at].has(each) { @get(each) } else { none }
-    }
-
+  for field in fields {
     if @get(field) is some(value) { record.put(field, value) }
   }
 

@@ -33,9 +33,6 @@ proof fn next_change_leads(missed: Missed, query: Query, seen: Table, now: Table
     missed.changes.value_at(at)
       .leads(query, mixed(seen, now, ids[..at]), mixed(seen, now, ids[..at + 1]))
   }
-
-  prove not ids[..at].has(ids[at])
-  prove identical(missed.changes.get(ids[at]), some(missed.changes.value_at(at)))
 }
 
 proof fn last_change_arrives(

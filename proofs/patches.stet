@@ -46,8 +46,6 @@ proof fn patch_is_right(rows: [Record], query: Query, change: Change, before: Ta
     listed_is_right(rows, at, query, change, before.get(id), after)
   } else if query.is_full_at(rows.size) {
     beyond_page_is_right(rows, query, change, before.get(id), after)
-  } else {
-    unlisted_is_right(rows, query, change, before.get(id), after)
   }
 }
 
@@ -60,12 +58,6 @@ proof fn others_are_right(
 ) {
   require has_right_rows(query, before, rows), change.leads(query, before, after)
   claim is_right_apart_from(change.after.id, query, after, rows)
-
-  prove every row in rows {
-    row.id == change.after.id or is_row(query, row, after.get(row.id))
-  } by {
-    meaning.looks_carry_over(query, rows, before.get(row.id), after.get(row.id))
-  }
 
   prove every id: Value {
     if id != change.after.id and is_in(query, after.get(id)) {
@@ -91,34 +83,13 @@ proof fn listed_is_right(
     patch.is_right(query, rows, after)
   }
 
-  prove rows.without(at).all(other => other.id != change.after.id)
-
   if patch_for_listed(rows, at, query, change) returns patch {
     if patch is :replace(_, row) {
       prove row.get(record.id_field) == change.after.id
-      prove is_row(query, row, after.get(change.after.id))
       replacement_is_right(rows, at, query, row, after)
     } else if patch is :keep {
       prove every field in change.changed { rows[at].get(field) == change.after.get(field) }
-      prove is_row(query, rows[at], after.get(change.after.id))
     }
-  }
-}
-
-proof fn unlisted_is_right(
-  rows: [Record],
-  query: Query,
-  change: Change,
-  was: Record?,
-  after: Table,
-) {
-  require rows.all(row => row.id != change.after.id), not query.is_full_at(rows.size)
-  require not is_in(query, was), is_right_apart_from(change.after.id, query, after, rows)
-  require change.describes(query, was, after.get(change.after.id))
-  claim patch_for_unlisted(query, change).is_right(query, rows, after)
-
-  if not change.moves.stays_out and change.after.has_all(query.fields) {
-    prove is_row(query, change.after, after.get(change.after.id))
   }
 }
 
@@ -139,7 +110,6 @@ proof fn beyond_page_is_right(
   if is_in(query, now) and now is some(real) and rows.last() is some(last) {
     if not change.moves.enters and not query.order.any(key => change.changed.has(key.field)) {
       if was is some(earlier) { meaning.keys_carry_over(query.order, rows, earlier, real) }
-      prove is_beyond(query, rows, now)
     } else if not query.order.any(key => change.after.get(key.field) is none) {
       meaning.only_keys_matter(query.order, change.after, real, last)
       if comes_before(query.order, last, real) {
@@ -147,7 +117,6 @@ proof fn beyond_page_is_right(
           meaning.is_transitive(query.order, row, last, real)
         }
       } else if change.after.has_all(query.fields) {
-        prove is_row(query, change.after, now)
         replacement_is_right(rows, rows.size - 1, query, change.after, after)
       }
     }
@@ -174,11 +143,9 @@ proof fn replacement_is_right(rows: [Record], at: Size, query: Query, row: Recor
     if table.get(id) is some(real) {
       if id != row.id and is_beyond(query, rows, table.get(id)) {
         meaning.is_no_later(query.order, row, last, real)
-        prove is_beyond(query, patched, table.get(id))
       } else if id != row.id and id == rows[at].id {
         meaning.keys_carry_over(query.order, patched, last, real)
         meaning.is_total(query.order, last, row)
-        prove is_beyond(query, patched, table.get(id))
       }
     }
   }

@@ -68,7 +68,6 @@ pub proof fn counts_agree(query: Query, a: Table, b: Table) {
   if a.size() + b.size() > 0 {
     id = if a.size() > 0 { a.keys()[0] } else { b.keys()[0] }
     count_without(query, a, id)
-    count_without(query, b, id)
     counts_agree(query, a.without(id), b.without(id))
   }
 }
@@ -84,8 +83,6 @@ pub proof fn count_follows(query: Query, before: Table, after: Table, id: Value)
   if every other: Value {
     other == id or looks_same(query, before.get(other), after.get(other))
   } {
-    count_without(query, before, id)
-    count_without(query, after, id)
     counts_agree(query, before.without(id), after.without(id))
   }
 }
@@ -106,9 +103,7 @@ pub proof fn looks_carry_over(query: Query, rows: [Record], a: Record?, b: Recor
 
 pub proof fn keys_carry_over(order: [SortKey], rows: [Record], a: Record, b: Record) {
   require sort_alike(order, a, b)
-  claim every row in rows { comes_before(order, row, a) == comes_before(order, row, b) } by {
-    only_keys_matter(order, a, b, row)
-  }
+  claim every row in rows { comes_before(order, row, a) == comes_before(order, row, b) }
 }
 
 pub proof fn is_no_later(order: [SortKey], a: Record, b: Record, c: Record) {
@@ -123,10 +118,6 @@ pub proof fn answers_carry_over(query: Query, a: Table, b: Table, answer: Answer
 
   counts_agree(query, a, b)
   if answer is :rows(rows) and has_right_rows(query, a, rows) {
-    prove every row in rows { is_row(query, row, b.get(row.id)) } by {
-      looks_carry_over(query, rows, a.get(row.id), b.get(row.id))
-    }
-
     prove every id: Value {
       if is_in(query, b.get(id)) {
         rows.any(row => row.id == id) or is_beyond(query, rows, b.get(id))
