@@ -5,7 +5,7 @@
 part proofs/tables
 
 import ./answer { Answer }
-import ./query { Query, SortKey }
+import ./query { Condition, Query, SortKey }
 import ./record { Record, id_field }
 import ./value { Value }
 import ./write { Write }
@@ -40,11 +40,9 @@ pub spec fn is_true_of(write: Write, before: Record?, after: Record?) -> Bool {
     and (if write.exists is some(exists) { exists == (after is not none) })
     and (if before is some(real) { is_part_of(write.before, real) })
     and (if after is some(real) { is_part_of(write.after, real) })
-    and if write.also_changed is some(changed) and before is some(was) and after is some(new) {
+    and if before is some(was) and after is some(new) {
       every field: Text {
-        write.after.get(field) is not none
-          or changed.has(field)
-          or was.value(field) == new.value(field)
+        if says_unchanged(write, field) { was.value(field) == new.value(field) }
       }
     }
 }
@@ -52,15 +50,23 @@ pub spec fn is_true_of(write: Write, before: Record?, after: Record?) -> Bool {
 // Whether a write is to another table, or shows that its record was outside the query on both
 // sides.
 pub spec fn is_known_outside(query: Query, write: Write) -> Bool {
-  write.table != query.table
-    or ((write.existed == false or fails_a_condition(query, write.before))
-      and (write.exists == false or fails_a_condition(query, write.after)))
+  was_out = write.existed == false or any each in query.conditions { rules_out(each, write.before) }
+  ends_out = write.exists == false or any each in query.conditions {
+    rules_out(each, write.after)
+      or (write.existed == true
+        and rules_out(each, write.before)
+        and says_unchanged(write, each.field))
+  }
+
+  write.table != query.table or (was_out and ends_out)
 }
 
-spec fn fails_a_condition(query: Query, known: Record) -> Bool {
-  any each in query.conditions {
-    known.get(each.field) is some(value) and not each.accepts(value)
-  }
+spec fn rules_out(condition: Condition, known: Record) -> Bool {
+  known.get(condition.field) is some(value) and not condition.accepts(value)
+}
+
+spec fn says_unchanged(write: Write, field: Text) -> Bool {
+  write.also_changed is some(changed) and not changed.has(field) and write.after.get(field) is none
 }
 
 // Whether one record sorts before another.
