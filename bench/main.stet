@@ -1,0 +1,46 @@
+// Times the cache with many queries, with a long list, and with a reply that missed many writes.
+
+import stale { Cache, Query, Record, Write }
+
+const query_count = 10_000
+const row_count = 100_000
+const write_count = 1_000
+
+fn task(id: Int, due: Int) -> Record {
+  Record(id).having("owner", id % query_count).having("due", due).having("title", "Task {id}")
+}
+
+// Moves one of the tasks to the front of its lists.
+fn hurry(number: Int) -> Write {
+  id = number * 97 % row_count
+  Write.update("tasks", task(id, id), task(id, -1 - number))
+}
+
+fn time_writes(edit cache: Cache, label: Str) {
+  start = Clock.monotonic()
+  var notices = 0
+  for number in 0..write_count { notices += cache.report(hurry(number)).size }
+  Console.print("{label}: {(Clock.monotonic() - start) / write_count} a write, {notices} notices")
+}
+
+fn main() {
+  by_due = Query("tasks").using(["title"]).ascending("due")
+  var many = Cache()
+  for owner in 0..query_count {
+    rows =
+      List.filled_by(row_count / query_count, n => owner + n * query_count).map(id => task(id, id))
+    _ = many.finish_fetch(many.start_fetch(by_due.equal("owner", owner)), :rows(rows))
+  }
+
+  time_writes(edit many, "{query_count} lists")
+
+  all = List.filled_by(row_count, id => task(id, id))
+  var long = Cache()
+  _ = long.finish_fetch(long.start_fetch(by_due), :rows(all))
+  slow = long.start_fetch(by_due)
+  time_writes(edit long, "one list of {row_count} rows")
+
+  start = Clock.monotonic()
+  arrival = long.finish_fetch(slow, :rows(all))
+  Console.print("its reply, {arrival} after {write_count} writes: {Clock.monotonic() - start}")
+}
