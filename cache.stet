@@ -38,6 +38,7 @@ pub spec fn Cache.is_right(self, query: Query, table: Table) -> Bool {
 pub spec fn Cache.is_ready(self, fetch: Fetch, query: Query, seen: Table, now: Table) -> Bool {
   @flights.get(fetch) is some(flight)
     and flight.query == query
+    and flight.held is none
     and flight.missed.leads(query, seen, now)
 }
 
@@ -100,10 +101,9 @@ pub fn Cache.finish_fetch(edit self, fetch: Fetch, reply: Answer) -> Arrival
     fails BadReply | FetchEnded {
   claim every query: Query, seen: Table, now: Table {
     if (old self).is_ready(fetch, query, seen, now) and is_answer(query, seen, reply) {
-      (if (old self).is_right(query, now) { @is_right(query, now) })
-        and if succeeds and result is :kept | :patched {
-          @get(query) is not none and @is_right(query, now)
-        }
+      succeeds
+        and (if (old self).is_right(query, now) { @is_right(query, now) })
+        and if result is :kept | :patched { @get(query) is not none and @is_right(query, now) }
     }
   }
 

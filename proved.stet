@@ -13,7 +13,8 @@ spec fn is_history(query: Query, writes: [Write], tables: [Table]) -> Bool {
 }
 
 // Starts a fetch, and reports any number of writes, with the reply arriving partway through them.
-// Whenever the server read its reply, a result that's fresh at the end is right.
+// Whenever the server read its reply, it isn't refused, and a result that's fresh at the end is
+// right.
 pub fn fetch_among_writes(
   edit cache: Cache,
   query: Query,
@@ -25,7 +26,7 @@ pub fn fetch_among_writes(
   require arrival <= writes.size
   proved require is_history(query, writes, tables), cache.is_right(query, tables[0])
   proved require any moment in 0..=arrival { is_answer(query, tables[moment], reply) }
-  claim if succeeds { cache.is_right(query, tables[writes.size]) }
+  claim succeeds and cache.is_right(query, tables[writes.size])
 
   fetch = cache.start_fetch(query)
   for at in 0..arrival {

@@ -32,6 +32,7 @@ spec fn has_taken_in(write: Write, earlier: Flight?, later: Flight?) -> Bool {
   second = later else return false
   query = first.query
   second.query == query
+    and identical(second.held, first.held)
     and (if is_known_outside(query, write) { identical(first, second) })
     and every seen: Table, before: Table, after: Table {
       if first.missed.leads(query, seen, before) and is_step(query, write, before, after) {
