@@ -2,7 +2,9 @@
 
 ## Open questions
 - **Has a reply that was in flight seen a write or not?** SPEC.md gives no versions, so the package
-  can't tell, and only keeps an answer that's right either way.
+  can't tell, and only keeps an answer that's right either way. So a count is discarded if a write
+  that may change it overlaps its fetch, and one that changes faster than it can be fetched is never
+  remembered. A version on each write and reply would mend that.
 - **Is a field that a write doesn't mention unchanged, or unknown?** It's unknown, which is the
   safe reading, unless the write says that the rest is unchanged.
 - **How does the server compare values?** SPEC.md doesn't say, so the package fixes one order, and
@@ -14,3 +16,17 @@
 3. A value that I didn't give is never guessed: it might match, and it might have changed.
 4. A slow reply never brings back old data, and no write is counted twice.
 5. I'm told of every remembered result that a write patched or discarded.
+
+## Other rules
+- Two queries share a result only if they have the same conditions and fields, in the same order,
+  and the same sort keys and limit.
+- A reply's rows have to give every field that the query uses or sorts by. Other fields are dropped.
+- A list at its limit is discarded when a row leaves it or moves past its end.
+- A write that touches a result and contradicts it, such as an insert of a matching row that it
+  already lists, discards it.
+- A reply that's refused ends its fetch. Neither it nor a discarded one disturbs a fresh result.
+- `forget` doesn't cancel a query's fetches, so a later reply is remembered again.
+- A held reply waits only for its table's writes that were started before it came. A write that's
+  never finished holds that table's replies for good.
+- Nothing is evicted: a result stays until it's discarded or forgotten.
+- 2 equals 2.0 but not "2". Every NaN is the same value, which is above infinity.

@@ -1,4 +1,6 @@
-// Works out which remembered query results a write has made stale.
+// Remembers what queries returned, and compares each write with them, to keep, patch or discard
+// each result. A result that the Cache still holds is what its query returns after all the writes
+// that were reported. README.md shows how to use it.
 
 pub module
 
@@ -10,21 +12,28 @@ import ./reply
 import ./value
 import ./write
 
+// Describing data.
 pub type Value = value.Value
 pub trait ToValue = value.ToValue
 pub const null: Value = value.null
 pub type Record = record.Record
+pub type Write = write.Write
+
+// Describing queries, and what they return.
 pub type Query = query.Query
 pub type Condition = query.Condition
 pub type Comparison = query.Comparison
 pub type SortKey = query.SortKey
-pub type Write = write.Write
 pub type Answer = answer.Answer
-pub type Outcome = answer.Outcome
-pub type BadReply = reply.BadReply
+
+// Remembering results.
 pub type Cache = cache.Cache
 pub type Fetch = cache.Fetch
-pub type FetchEnded = cache.FetchEnded
-pub type Notice = cache.Notice
 pub type PendingWrite = cache.PendingWrite
+pub type Notice = cache.Notice
+pub type Outcome = answer.Outcome
 pub type Arrival = cache.Arrival
+
+// The ways that `Cache.finish_fetch` fails.
+pub type BadReply = reply.BadReply
+pub type FetchEnded = cache.FetchEnded
