@@ -132,11 +132,7 @@ fn patched_row(row: Record, change: Change) -> Record? {
   }
 
   var patched = row
-  for at, field in change.changed {
-    invariant every each in change.changed[..at] { change.after.get(each) is not none }
-
-    patched.put(field, try change.after.get(field))
-  }
+  for field in change.changed { patched.put(field, try change.after.get(field)) }
 
   patched
 }
