@@ -9,6 +9,10 @@
   safe reading, unless the write says that the rest is unchanged.
 - **How does the server compare values?** SPEC.md doesn't say, so the package fixes one order, and
   the server has to use the same.
+- **Should a cache know every Fetch that isn't its own?** Two new caches that get the same calls are
+  equal, so each takes the other's Fetch for the same query, or PendingWrite for the same table. A
+  random number in each would stop that, but every app would then have to grant the package
+  `Random`. It still uses no port, and README.md says to call `discard_all` and keep the cache.
 
 ## Rules that must always hold
 1. A fresh result is what my query would return after all the writes that I've reported.
@@ -16,6 +20,7 @@
 3. A value that I didn't give is never guessed: it might match, and it might have changed.
 4. A slow reply never brings back old data, and no write is counted twice.
 5. I'm told of every remembered result that a write patched or discarded.
+6. A reply never becomes the result of a query that it wasn't fetched for.
 
 ## Other rules
 - Two queries share a result only if they have the same conditions and fields, in the same order,

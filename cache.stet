@@ -14,8 +14,8 @@ import ./write { Write }
 pub type Cache {
   results: Map<Query, Answer> = Map(),
   flights: Map<Fetch, Flight> = Map(),
-  // The table of each write that has been sent and not yet finished.
-  pending: Map<PendingWrite, Text> = Map(),
+  // The writes that have been sent and not yet finished.
+  pending: Set<PendingWrite> = Set(),
   next_ticket: Int = 0,
 }
   claim every fetch: Fetch {
@@ -35,28 +35,33 @@ pub spec fn Cache.is_right(self, query: Query, table: Table) -> Bool {
 }
 
 // Whether a fetch is ready for a reply that was read from `seen`, when the table has become `now`.
-pub spec fn Cache.is_ready(self, fetch: Fetch, query: Query, seen: Table, now: Table) -> Bool {
+pub spec fn Cache.is_ready(self, fetch: Fetch, seen: Table, now: Table) -> Bool {
   @flights.get(fetch) is some(flight)
-    and flight.query == query
     and flight.held is none
-    and flight.missed.leads(query, seen, now)
+    and flight.missed.leads(fetch.query, seen, now)
 }
 
-// Stands for one request to the server. Use it only with the cache that it came from.
-pub type Fetch { ticket: Int }
+// Stands for one request to the server. Every cache numbers its tickets from 0, so this holds the
+// query too, and a reply that reaches the wrong cache can't become some other query's result.
+pub type Fetch { ticket: Int, internal query: Query }
 
 Fetch is Equal
 
 // Stands for a write that the server may have made, but that hasn't been reported yet.
-pub type PendingWrite { ticket: Int }
+pub type PendingWrite { ticket: Int, internal table: Text }
 
 PendingWrite is Equal
 
-type Flight { query: Query, missed: Missed, held: Held? = none }
+type Flight { missed: Missed, held: Held? = none }
 
 // A reply that has come, and may show writes that haven't been reported. If it were remembered now,
 // they would be applied to it a second time when they are.
 type Held { answer: Answer, awaited: List<PendingWrite> }
+
+// Whether a reply is held, and all the writes that it waits for have finished.
+fn Flight.is_due(self, pending: Set<PendingWrite>) -> Bool {
+  @held is some(held) and not held.awaited.any(write => pending.has(write))
+}
 
 // What became of a reply. One that's :held is settled by a later `finish_write`.
 pub type Arrival = kept | patched | discarded | held
@@ -64,15 +69,17 @@ pub type Arrival = kept | patched | discarded | held
 // Says what became of one query's result.
 pub data Notice { query: Query, outcome: Outcome }
 
-// The fetch was already finished or canceled.
+// The fetch isn't under way in this cache.
 pub data FetchEnded {}
 
 FetchEnded is Shown {
-  fn text(self) -> Text { "the fetch was already finished or canceled" }
+  fn text(self) -> Text {
+    "the fetch was already finished or canceled, or is another cache's"
+  }
 }
 
-pub spec fn Cache.has_missed_nothing(self, fetch: Fetch, query: Query) -> Bool {
-  @flights.get(fetch) is some(flight) and flight.query == query and flight.missed.is_empty()
+pub spec fn Cache.has_missed_nothing(self, fetch: Fetch) -> Bool {
+  @flights.get(fetch) is some(flight) and flight.missed.is_empty()
 }
 
 pub fn Cache.new() -> Cache { Cache {} }
@@ -86,12 +93,12 @@ pub fn Cache.forget(edit self, query: Query) { @results.swap_remove(query) }
 // Call this before sending the request, so that no write slips by in between. End every fetch with
 // `finish_fetch` or `cancel_fetch`, since it collects writes until then.
 pub fn Cache.start_fetch(edit self, take query: Query) -> Fetch {
-  claim not (old @flights).has(result) and @has_missed_nothing(result, old query)
-  claim every table: Table { @is_ready(result, old query, table, table) }
+  claim result.query == old query and not (old @flights).has(result) and @has_missed_nothing(result)
+  claim every table: Table { @is_ready(result, table, table) }
 
-  fetch = Fetch { ticket: @next_ticket }
+  fetch = Fetch { ticket: @next_ticket, query }
   @next_ticket += 1
-  @flights[fetch] = Flight { query, missed: Missed() }
+  @flights[fetch] = Flight { missed: Missed() }
   fetch
 }
 
@@ -99,32 +106,36 @@ pub fn Cache.start_fetch(edit self, take query: Query) -> Fetch {
 // :patched. A reply that's refused ends the fetch too.
 pub fn Cache.finish_fetch(edit self, fetch: Fetch, reply: Answer) -> Arrival
     fails BadReply | FetchEnded {
-  claim every query: Query, seen: Table, now: Table {
-    if (old self).is_ready(fetch, query, seen, now) and is_answer(query, seen, reply) {
+  spec query = fetch.query
+
+  claim every seen: Table, now: Table {
+    if (old self).is_ready(fetch, seen, now) and is_answer(query, seen, reply) {
       succeeds
         and (if (old self).is_right(query, now) { @is_right(query, now) })
         and if result is :kept | :patched { @get(query) is not none and @is_right(query, now) }
     }
   }
 
-  claim every query: Query {
-    if succeeds and (old self).has_missed_nothing(fetch, query) { result is :kept | :held }
+  claim if succeeds and (old self).has_missed_nothing(fetch) { result is :kept | :held }
+
+  // A reply only ever becomes the result of the query that it was fetched for.
+  claim every other: Query {
+    other == query or identical(@get(other), (old self).get(other))
   }
 
-  claim every other: Query {
-    (old @flights).get(fetch)?.query == other or identical(@get(other), (old self).get(other))
-  }
+  // A fetch that isn't under way here changes nothing.
+  claim if not (old @flights).has(fetch) { fails FetchEnded and identical(self, old self) }
 
   if @flights.get(fetch)?.held is not none { fail FetchEnded {} }
   flight = @flights.swap_remove(fetch) else fail FetchEnded {}
-  answer = accept(flight.query, reply)
-  awaited = @pending.keys().filter(write => @pending[write] == flight.query.table)
+  answer = accept(fetch.query, reply)
+  awaited = @pending.keys().filter(write => write.table == fetch.query.table)
   if not awaited.is_empty() {
     @flights[fetch] = Flight { ..flight, held: Held { answer, awaited } }
     return :held
   }
 
-  match @settle(flight.query, flight.missed, answer) {
+  match @settle(fetch.query, flight.missed, answer) {
     :kept => :kept
     :patched => :patched
     :discarded => :discarded
@@ -178,15 +189,15 @@ pub fn Cache.report(edit self, write: Write) -> ignorable List<Notice> {
     })
   }
 
-  claim every fetch: Fetch, query: Query, seen: Table, before: Table, after: Table {
-    if (old self).is_ready(fetch, query, seen, before) and is_step(query, write, before, after) {
-      @is_ready(fetch, query, seen, after)
+  claim every fetch: Fetch, seen: Table, before: Table, after: Table {
+    if (old self).is_ready(fetch, seen, before) and is_step(fetch.query, write, before, after) {
+      @is_ready(fetch, seen, after)
     }
   }
 
-  claim every fetch: Fetch, query: Query {
-    if (old self).has_missed_nothing(fetch, query) and is_known_outside(query, write) {
-      @has_missed_nothing(fetch, query)
+  claim every fetch: Fetch {
+    if (old self).has_missed_nothing(fetch) and is_known_outside(fetch.query, write) {
+      @has_missed_nothing(fetch)
     }
   }
 
@@ -198,19 +209,19 @@ pub fn Cache.report(edit self, write: Write) -> ignorable List<Notice> {
 
 fn add_to_flights(edit flights: Map<Fetch, Flight>, write: Write) {
   claim every fetch: Fetch {
-    has_taken_in(write, (old flights).get(fetch), flights.get(fetch))
+    has_taken_in(fetch.query, write, (old flights).get(fetch), flights.get(fetch))
   }
 
-  for _, edit flight in flights {
-    invariant every fetch: Fetch {
-      if _rest.has(fetch) {
-        identical(flights.get(fetch), (old flights).get(fetch))
+  for fetch, edit flight in flights {
+    invariant every each: Fetch {
+      if _rest.has(each) {
+        identical(flights.get(each), (old flights).get(each))
       } else {
-        has_taken_in(write, (old flights).get(fetch), flights.get(fetch))
+        has_taken_in(each.query, write, (old flights).get(each), flights.get(each))
       }
     }
 
-    flight.missed.add(flight.query, write)
+    flight.missed.add(fetch.query, write)
   }
 }
 
@@ -281,9 +292,9 @@ fn remove_discarded(edit results: Map<Query, Answer>, notices: [Notice]) {
 // Call this before sending a write, since a reply can show the write before the app hears that it
 // was made. Until `finish_write`, replies about this table are held back.
 pub fn Cache.start_write(edit self, table: Str) -> PendingWrite {
-  write = PendingWrite { ticket: @next_ticket }
+  write = PendingWrite { ticket: @next_ticket, table }
   @next_ticket += 1
-  @pending[write] = table
+  @pending.add(write)
   write
 }
 
@@ -293,13 +304,14 @@ pub fn Cache.finish_write(edit self, write: PendingWrite) -> ignorable List<Noti
   @pending.swap_remove(write)
 
   var notices = List<Notice>()
-  for fetch in @flights.keys() {
-    if @flights[fetch].held is some(held) and not held.awaited.any(each => @pending.has(each)) {
-      answer = held.answer
-      flight = @flights.swap_remove(fetch) else panic("the fetch was just read")
-      outcome = @settle(flight.query, flight.missed, answer)
-      notices.push(Notice { query: flight.query, outcome })
-    }
+  for fetch in @flights.filter_map((fetch, flight) => if flight.is_due(@pending) {
+    fetch
+  } else {
+    none
+  }) {
+    Flight { missed, held } = @flights.swap_remove(fetch) else panic("the fetch was just read")
+    Held { answer, .. } = take held else panic("only a held reply is due")
+    notices.push(Notice { query: fetch.query, outcome: @settle(fetch.query, missed, answer) })
   }
 
   notices
@@ -315,8 +327,8 @@ pub fn Cache.discard_table(edit self, table: Str) -> ignorable List<Notice> {
 pub fn Cache.discard_all(edit self) -> ignorable List<Notice> { @discard_where(_ => true) }
 
 fn Cache.discard_where(edit self, is_stale: fn(Query) -> Bool) -> List<Notice> {
-  for _, edit flight in @flights {
-    if is_stale(flight.query) { flight.missed.add_gap() }
+  for fetch, edit flight in @flights {
+    if is_stale(fetch.query) { flight.missed.add_gap() }
   }
 
   stale = @results.keys().filter(is_stale)

@@ -121,3 +121,39 @@ test "a held reply can be canceled" {
   cache.cancel_fetch(fetch)
   expect cache.finish_write(sent) == [] and cache.get(tasks("open")) is none
 }
+
+test "a fetch from another cache is refused, and leaves this one's fetch under way" {
+  var cache = Cache()
+  stray = cache.start_fetch(Query("tasks").equal("owner", 1).count())
+  cache = Cache()
+  count = Query("tasks").equal("owner", 2).count()
+  fetch = cache.start_fetch(count)
+
+  expect cache.finish_fetch(stray, :count(7)) fails FetchEnded {}
+  expect cache.get(count) is none
+  cache.cancel_fetch(stray)
+  expect cache.finish_fetch(fetch, :count(3)) == :kept and cache.get(count) == :count(3)
+}
+
+test "a write from another cache doesn't let go of this one's replies" {
+  var cache = Cache()
+  stray = cache.start_write("people")
+  cache = Cache()
+  sent = cache.start_write("tasks")
+  count = tasks("open").count()
+  expect cache.finish_fetch(cache.start_fetch(count), :count(1)) == :held
+
+  expect cache.finish_write(stray) == []
+  cache.report(adding(1, "Wash"))
+  expect cache.finish_write(sent) == [Notice { query: count, outcome: :discarded }]
+}
+
+test "after discard_all, an earlier fetch can't pass for a new one of the same query" {
+  var cache = Cache()
+  count = tasks("open").count()
+  earlier = cache.start_fetch(count)
+  cache.discard_all()
+  later = cache.start_fetch(count)
+  expect cache.finish_fetch(earlier, :count(7)) == :discarded and cache.get(count) is none
+  expect cache.finish_fetch(later, :count(3)) == :kept and cache.get(count) == :count(3)
+}

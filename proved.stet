@@ -31,10 +31,10 @@ pub fn fetch_among_writes(
   fetch = cache.start_fetch(query)
   for at in 0..arrival {
     invariant cache.is_right(query, tables[at])
-    invariant every moment in 0..=at { cache.is_ready(fetch, query, tables[moment], tables[at]) }
+    invariant every moment in 0..=at { cache.is_ready(fetch, tables[moment], tables[at]) }
 
     cache.report(writes[at])
-    prove cache.is_ready(fetch, query, tables[0], tables[at + 1])
+    prove cache.is_ready(fetch, tables[0], tables[at + 1])
   }
 
   _ = cache.finish_fetch(fetch, reply)
@@ -57,7 +57,7 @@ pub fn fetch_among_outside_writes(
 
   fetch = cache.start_fetch(query)
   for write in writes {
-    invariant cache.has_missed_nothing(fetch, query)
+    invariant cache.has_missed_nothing(fetch)
 
     cache.report(write)
   }

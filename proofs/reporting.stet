@@ -27,12 +27,10 @@ spec fn has_followed(
 }
 
 // Whether a fetch, if it's under way, has added a write to those that it missed.
-spec fn has_taken_in(write: Write, earlier: Flight?, later: Flight?) -> Bool {
+spec fn has_taken_in(query: Query, write: Write, earlier: Flight?, later: Flight?) -> Bool {
   first = earlier else return later is none
   second = later else return false
-  query = first.query
-  second.query == query
-    and identical(second.held, first.held)
+  identical(second.held, first.held)
     and (if is_known_outside(query, write) { identical(first, second) })
     and every seen: Table, before: Table, after: Table {
       if first.missed.leads(query, seen, before) and is_step(query, write, before, after) {
