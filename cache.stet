@@ -1,6 +1,6 @@
 // The remembered results, and the fetches that are under way.
 
-part proofs/reporting
+part proofs/holding, proofs/reporting
 
 import ./answer { Answer, Outcome }
 import ./change { change_for }
@@ -22,6 +22,11 @@ pub type Cache {
     if @flights.has(fetch) { fetch.ticket < @next_ticket }
   }
 
+  // A reply is only held while a write that it waits for is unfinished.
+  claim every fetch: Fetch {
+    if @flights.get(fetch) is some(flight) { not flight.is_due(@pending) }
+  }
+
   // Only a reply or a write puts anything new in a result.
   claim every pub method except [finish_fetch, finish_write, report] {
     every query: Query {
@@ -36,9 +41,30 @@ pub spec fn Cache.is_right(self, query: Query, table: Table) -> Bool {
 
 // Whether a fetch is ready for a reply that was read from `seen`, when the table has become `now`.
 pub spec fn Cache.is_ready(self, fetch: Fetch, seen: Table, now: Table) -> Bool {
-  @flights.get(fetch) is some(flight)
-    and flight.held is none
-    and flight.missed.leads(fetch.query, seen, now)
+  @flights.get(fetch) is some(flight) and flight.missed.leads(fetch.query, seen, now)
+}
+
+pub spec fn Cache.is_under_way(self, fetch: Fetch) -> Bool { @flights.has(fetch) }
+
+pub spec fn Cache.is_pending(self, write: PendingWrite) -> Bool { @pending.has(write) }
+
+pub spec fn Cache.held_reply(self, fetch: Fetch) -> Answer? { @flights.get(fetch)?.held?.answer }
+
+// Whether a fetch's reply is held, and will be for as long as this write is unfinished.
+pub spec fn Cache.waits_for(self, fetch: Fetch, write: PendingWrite) -> Bool {
+  @flights.get(fetch)?.held is some(held) and held.awaited.has(write) and @pending.has(write)
+}
+
+pub spec fn Cache.waits_only_for(self, fetch: Fetch, write: PendingWrite) -> Bool {
+  @waits_for(fetch, write)
+    and every other: PendingWrite { other == write or not @waits_for(fetch, other) }
+}
+
+// Whether a held reply was read from a table from which it can catch up with `now`.
+pub spec fn Cache.holds_good_reply(self, fetch: Fetch, now: Table) -> Bool {
+  @held_reply(fetch) is some(reply) and any seen: Table {
+    @is_ready(fetch, seen, now) and is_answer(fetch.query, seen, reply)
+  }
 }
 
 // Stands for one request to the server. Every cache numbers its tickets from 0, so this holds the
@@ -107,12 +133,33 @@ pub fn Cache.start_fetch(edit self, take query: Query) -> Fetch {
 pub fn Cache.finish_fetch(edit self, fetch: Fetch, reply: Answer) -> Arrival
     fails BadReply | FetchEnded {
   spec query = fetch.query
+  spec is_expected = (old self).is_under_way(fetch) and (old self).held_reply(fetch) is none
 
   claim every seen: Table, now: Table {
-    if (old self).is_ready(fetch, seen, now) and is_answer(query, seen, reply) {
+    if is_expected and (old self).is_ready(fetch, seen, now) and is_answer(query, seen, reply) {
       succeeds
         and (if (old self).is_right(query, now) { @is_right(query, now) })
         and if result is :kept | :patched { @get(query) is not none and @is_right(query, now) }
+    }
+  }
+
+  // A reply waits for exactly the writes to its table that are unfinished, and is held if there are
+  // any. Until then it changes no result.
+  claim if succeeds {
+    every write: PendingWrite {
+      @waits_for(fetch, write) == ((old self).is_pending(write) and write.table == query.table)
+    }
+  }
+
+  claim if succeeds {
+    (result == :held) == @is_under_way(fetch)
+      and (result == :held) == (@held_reply(fetch) is not none)
+  }
+
+  claim if fails or result is :held | :discarded { identical(@get(query), (old self).get(query)) }
+  claim if succeeds and @held_reply(fetch) is some(held) {
+    identical(@flights[fetch].missed, (old @flights)[fetch].missed) and every seen: Table {
+      if is_answer(query, seen, reply) { is_answer(query, seen, held) }
     }
   }
 
@@ -123,8 +170,8 @@ pub fn Cache.finish_fetch(edit self, fetch: Fetch, reply: Answer) -> Arrival
     other == query or identical(@get(other), (old self).get(other))
   }
 
-  // A fetch that isn't under way here changes nothing.
-  claim if not (old @flights).has(fetch) { fails FetchEnded and identical(self, old self) }
+  // A fetch that isn't under way here, or already has its reply, changes nothing.
+  claim if not is_expected { fails FetchEnded and identical(self, old self) }
 
   if @flights.get(fetch)?.held is not none { fail FetchEnded {} }
   flight = @flights.swap_remove(fetch) else fail FetchEnded {}
@@ -135,30 +182,37 @@ pub fn Cache.finish_fetch(edit self, fetch: Fetch, reply: Answer) -> Arrival
     return :held
   }
 
-  match @settle(fetch.query, flight.missed, answer) {
+  match settle(edit @results, fetch.query, flight.missed, answer) {
     :kept => :kept
     :patched => :patched
     :discarded => :discarded
   }
 }
 
-fn Cache.settle(edit self, query: Query, missed: Missed, take reply: Answer) -> Outcome {
+fn settle(
+  edit results: Map<Query, Answer>,
+  query: Query,
+  missed: Missed,
+  take reply: Answer,
+) -> Outcome {
   claim if missed.is_empty() { result == :kept }
+  claim if result != :discarded { results.has(query) }
   claim every other: Query {
-    (other == query and result != :discarded) or identical(@get(other), (old self).get(other))
+    (other == query and result != :discarded)
+      or identical(results.get(other), (old results).get(other))
   }
 
   claim every seen: Table, now: Table {
     if missed.leads(query, seen, now)
         and is_answer(query, seen, old reply)
         and result != :discarded {
-      @get(query) is some(fresh) and is_answer(query, now, fresh)
+      results.get(query) is some(fresh) and is_answer(query, now, fresh)
     }
   }
 
   var answer = reply
   outcome = missed.catch_up(query, edit answer)
-  if outcome != :discarded { @results[query] = answer }
+  if outcome != :discarded { results[query] = answer }
   outcome
 }
 
@@ -301,17 +355,75 @@ pub fn Cache.start_write(edit self, table: Str) -> PendingWrite {
 // Call this once the write has been reported, or has failed. It returns a notice for each reply
 // that no longer has to be held. A reply doesn't wait for writes that were started after it came.
 pub fn Cache.finish_write(edit self, write: PendingWrite) -> ignorable List<Notice> {
+  claim every other: PendingWrite {
+    @is_pending(other) == (other != write and (old self).is_pending(other))
+  }
+
+  // A reply is let go just when the last write that it waits for finishes.
+  claim every fetch: Fetch {
+    identical(
+      @flights.get(fetch),
+      if (old self).waits_only_for(fetch, write) { none } else { (old @flights).get(fetch) },
+    )
+  }
+
+  // If the replies that it lets go can catch up, a result that's fresh is right.
+  claim every query: Query, now: Table {
+    if (old self).is_right(query, now) and every fetch: Fetch {
+      if fetch.query == query and (old self).waits_only_for(fetch, write) {
+        (old self).holds_good_reply(fetch, now)
+      }
+    } {
+      @is_right(query, now)
+    }
+  }
+
+  // Each of them gets a notice, and is remembered if it missed nothing.
+  claim every fetch: Fetch {
+    if (old self).waits_only_for(fetch, write) {
+      result.any(notice => notice.query == fetch.query)
+        and if (old self).has_missed_nothing(fetch) {
+          result.has(Notice { query: fetch.query, outcome: :kept })
+            and @get(fetch.query) is not none
+        }
+    }
+  }
+
+  // No result is dropped, and none changes without a notice.
+  claim every query: Query {
+    identical(@get(query), (old self).get(query))
+      or (@get(query) is not none
+        and result.any(notice => notice.query == query and notice.outcome != :discarded))
+  }
+
   @pending.swap_remove(write)
+  due = @flights.filter_map((fetch, flight) => if flight.is_due(@pending) { fetch } else { none })
+  settle_held(edit @results, edit @flights, due)
+}
+
+fn settle_held(
+  edit results: Map<Query, Answer>,
+  edit flights: Map<Fetch, Flight>,
+  due: [Fetch],
+) -> List<Notice> {
+  claim every fetch: Fetch {
+    identical(flights.get(fetch), if due.has(fetch) { none } else { (old flights).get(fetch) })
+  }
+
+  claim have_settled(due, old flights, old results, results, result)
 
   var notices = List<Notice>()
-  for fetch in @flights.filter_map((fetch, flight) => if flight.is_due(@pending) {
-    fetch
-  } else {
-    none
-  }) {
-    Flight { missed, held } = @flights.swap_remove(fetch) else panic("the fetch was just read")
+  for at, fetch in due {
+    invariant every each: Fetch {
+      identical(flights.get(each), if due[..at].has(each) { none } else { (old flights).get(each) })
+    }
+
+    invariant have_settled(due[..at], old flights, old results, results, notices)
+
+    Flight { missed, held } = flights.swap_remove(fetch) else panic("the fetch was just read")
     Held { answer, .. } = take held else panic("only a held reply is due")
-    notices.push(Notice { query: fetch.query, outcome: @settle(fetch.query, missed, answer) })
+    outcome = settle(edit results, fetch.query, missed, answer)
+    notices.push(Notice { query: fetch.query, outcome })
   }
 
   notices

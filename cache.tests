@@ -113,6 +113,21 @@ test "a reply waits only for its table's writes that were sent before it came" {
   expect cache.get(tasks("open")) == :rows([row(1, "Wash")])
 }
 
+test "one write lets go of several replies, and a discarded one doesn't undo another" {
+  var cache = Cache()
+  count = tasks("open").count()
+  sent = cache.start_write("tasks")
+  early = cache.start_fetch(count)
+  cache.report(adding(1, "Wash"))
+  late = cache.start_fetch(count)
+  expect cache.finish_fetch(early, :count(0)) == :held
+  expect cache.finish_fetch(late, :count(1)) == :held
+
+  outcomes = cache.finish_write(sent).map(notice => notice.outcome)
+  expect outcomes.size == 2 and outcomes.has(:discarded) and outcomes.has(:kept)
+  expect cache.get(count) == :count(1) and cache.flights.is_empty()
+}
+
 test "a held reply can be canceled" {
   var cache = Cache()
   sent = cache.start_write("tasks")

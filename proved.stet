@@ -32,6 +32,7 @@ pub fn fetch_among_writes(
   for at in 0..arrival {
     invariant cache.is_right(query, tables[at])
     invariant every moment in 0..=at { cache.is_ready(fetch, tables[moment], tables[at]) }
+    invariant cache.held_reply(fetch) is none
 
     cache.report(writes[at])
     prove cache.is_ready(fetch, tables[0], tables[at + 1])
