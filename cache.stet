@@ -27,6 +27,13 @@ pub type Cache {
     if @flights.get(fetch) is some(flight) { not flight.is_due(@pending) }
   }
 
+  // A fetch that's spoiled stays so until it ends.
+  claim every pub method {
+    every fetch: Fetch {
+      if (old self).is_spoiled(fetch) and @is_under_way(fetch) { @is_spoiled(fetch) }
+    }
+  }
+
   // Only a reply or a write puts anything new in a result.
   claim every pub method except [finish_fetch, finish_write, report] {
     every query: Query {
@@ -108,6 +115,29 @@ pub spec fn Cache.has_missed_nothing(self, fetch: Fetch) -> Bool {
   @flights.get(fetch) is some(flight) and flight.missed.is_empty()
 }
 
+// Whether a fetch has missed writes that nobody could describe, so that no reply to it can be used.
+pub spec fn Cache.is_spoiled(self, fetch: Fetch) -> Bool {
+  @flights.get(fetch) is some(flight) and flight.missed.has_gap
+}
+
+// Whether a query's result is gone, with a notice if it had one, and its fetches are spoiled.
+pub spec fn Cache.has_discarded(self, query: Query, earlier: Cache, notices: [Notice]) -> Bool {
+  @get(query) is none
+    and notices.has(Notice { query, outcome: :discarded }) == (earlier.get(query) is not none)
+    and every fetch: Fetch {
+      if fetch.query == query { @is_spoiled(fetch) == earlier.is_under_way(fetch) }
+    }
+}
+
+// Whether a query's result and its fetches are as they were, and it has no notice.
+pub spec fn Cache.has_spared(self, query: Query, earlier: Cache, notices: [Notice]) -> Bool {
+  identical(@get(query), earlier.get(query))
+    and notices.all(notice => notice.query != query)
+    and every fetch: Fetch {
+      if fetch.query == query { identical(@flights.get(fetch), earlier.flights.get(fetch)) }
+    }
+}
+
 pub fn Cache.new() -> Cache { Cache {} }
 
 // Returns the query's result if it's fresh, or none if it has to be fetched.
@@ -164,6 +194,7 @@ pub fn Cache.finish_fetch(edit self, fetch: Fetch, reply: Answer) -> Arrival
   }
 
   claim if succeeds and (old self).has_missed_nothing(fetch) { result is :kept | :held }
+  claim if succeeds and (old self).is_spoiled(fetch) { result is :discarded | :held }
 
   // A reply only ever becomes the result of the query that it was fetched for.
   claim every other: Query {
@@ -196,6 +227,7 @@ fn settle(
   take reply: Answer,
 ) -> Outcome {
   claim if missed.is_empty() { result == :kept }
+  claim if missed.has_gap { result == :discarded }
   claim if result != :discarded { results.has(query) }
   claim every other: Query {
     (other == query and result != :discarded)
@@ -389,6 +421,15 @@ pub fn Cache.finish_write(edit self, write: PendingWrite) -> ignorable List<Noti
     }
   }
 
+  // A spoiled one is never remembered.
+  claim every query: Query {
+    identical(@get(query), (old self).get(query)) or any fetch: Fetch {
+      fetch.query == query
+        and (old self).waits_only_for(fetch, write)
+        and not (old self).is_spoiled(fetch)
+    }
+  }
+
   // No result is dropped, and none changes without a notice.
   claim every query: Query {
     identical(@get(query), (old self).get(query))
@@ -432,14 +473,42 @@ fn settle_held(
 // Takes account of writes that can't be described one by one, such as a bulk update, or an insert
 // whose id isn't known. It discards the table's results, and the replies to its fetches under way.
 pub fn Cache.discard_table(edit self, table: Str) -> ignorable List<Notice> {
+  claim every query: Query {
+    if query.table == table {
+      @has_discarded(query, old self, result)
+    } else {
+      @has_spared(query, old self, result)
+    }
+  }
+
   @discard_where(query => query.table == table)
 }
 
 // Does the same for every table, as after a lost connection or a change of user.
-pub fn Cache.discard_all(edit self) -> ignorable List<Notice> { @discard_where(_ => true) }
+pub fn Cache.discard_all(edit self) -> ignorable List<Notice> {
+  claim every query: Query { @has_discarded(query, old self, result) }
+
+  @discard_where(_ => true)
+}
 
 fn Cache.discard_where(edit self, is_stale: fn(Query) -> Bool) -> List<Notice> {
+  claim every query: Query {
+    if is_stale(query) {
+      @has_discarded(query, old self, result)
+    } else {
+      @has_spared(query, old self, result)
+    }
+  }
+
   for fetch, edit flight in @flights {
+    invariant every each: Fetch {
+      if is_stale(each.query) and not _rest.has(each) {
+        has_been_spoiled((old @flights).get(each), @flights.get(each))
+      } else {
+        identical(@flights.get(each), (old @flights).get(each))
+      }
+    }
+
     if is_stale(fetch.query) { flight.missed.add_gap() }
   }
 

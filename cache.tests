@@ -86,6 +86,16 @@ test "nothing that was fetched before discard_all is remembered after it" {
   expect cache.finish_fetch(fetch, :rows([])) == :discarded and cache.results.is_empty()
 }
 
+test "a discard reaches a reply that's already held" {
+  var cache = Cache()
+  sent = cache.start_write("tasks")
+  expect cache.finish_fetch(cache.start_fetch(tasks("open")), :rows([])) == :held
+  notices = if each(true, false) { cache.discard_all() } else { cache.discard_table("tasks") }
+  expect notices == []
+  expect cache.finish_write(sent) == [Notice { query: tasks("open"), outcome: :discarded }]
+  expect cache.get(tasks("open")) is none
+}
+
 test "a write isn't counted twice when a reply overtakes the news of it" {
   var cache = Cache()
   count = tasks("open").count()

@@ -16,7 +16,7 @@ import ./write { Write }
 pub type Missed {
   changes: Map<Value, Change> = Map(),
   // Whether there were also writes that nobody could describe.
-  has_gap: Bool = false,
+  internal has_gap: Bool = false,
 }
 
 // Whether a reply that was read from the table `seen` can catch up with the table `now`.
@@ -42,6 +42,7 @@ pub fn Missed.new() -> Missed {
 
 pub fn Missed.add(edit self, query: Query, write: Write) {
   claim if is_known_outside(query, write) { identical(self, old self) }
+  claim @has_gap == old @has_gap
 
   claim every seen: Table, before: Table, after: Table {
     if (old self).leads(query, seen, before) and is_step(query, write, before, after) {
@@ -60,6 +61,7 @@ pub fn Missed.add_gap(edit self) { @has_gap = true }
 // Brings a reply up to date. If the outcome is :discarded, the reply mustn't be used.
 pub fn Missed.catch_up(self, query: Query, edit reply: Answer) -> Outcome {
   claim if @is_empty() { result == :kept }
+  claim if @has_gap { result == :discarded }
   claim every seen: Table, now: Table {
     if @leads(query, seen, now) and is_answer(query, seen, old reply) {
       result == :discarded or is_answer(query, now, reply)

@@ -1,4 +1,4 @@
-// The terms in which the steps of `Cache.finish_write` say what they do.
+// The terms in which the steps of `Cache.finish_write` and `Cache.discard_where` say what they do.
 
 part of cache
 
@@ -32,6 +32,15 @@ spec fn have_settled(
     and every query: Query {
       identical(later.get(query), earlier.get(query))
         or (later.has(query)
-          and notices.any(notice => notice.query == query and notice.outcome != :discarded))
+          and notices.any(notice => notice.query == query and notice.outcome != :discarded)
+          and any fetch in fetches {
+            fetch.query == query and flights.get(fetch)?.missed.has_gap == false
+          })
     }
+}
+
+// Whether a fetch, if it's under way, has been spoiled and still holds any reply that it held.
+spec fn has_been_spoiled(earlier: Flight?, later: Flight?) -> Bool {
+  first = earlier else return later is none
+  later is some(second) and second.missed.has_gap and identical(second.held, first.held)
 }

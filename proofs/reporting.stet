@@ -31,6 +31,7 @@ spec fn has_taken_in(query: Query, write: Write, earlier: Flight?, later: Flight
   first = earlier else return later is none
   second = later else return false
   identical(second.held, first.held)
+    and second.missed.has_gap == first.missed.has_gap
     and (if is_known_outside(query, write) { identical(first, second) })
     and every seen: Table, before: Table, after: Table {
       if first.missed.leads(query, seen, before) and is_step(query, write, before, after) {
