@@ -16,7 +16,7 @@ pub type Cache {
   flights: Map<Fetch, Flight> = Map(),
   // The writes that have been sent and not yet finished.
   pending: Set<PendingWrite> = Set(),
-  next_ticket: Int = 0,
+  internal readonly next_ticket: Int = 0,
 }
   claim every fetch: Fetch {
     if @flights.has(fetch) { fetch.ticket < @next_ticket }
@@ -25,6 +25,17 @@ pub type Cache {
   // A reply is only held while a write that it waits for is unfinished.
   claim every fetch: Fetch {
     if @flights.get(fetch) is some(flight) { not flight.is_due(@pending) }
+  }
+
+  // No other call starts or finishes a write.
+  claim every pub method except [start_write, finish_write] { identical(@pending, old @pending) }
+
+  // No other call starts or ends a fetch, or touches a held reply.
+  claim every pub method except [start_fetch, finish_fetch, cancel_fetch, finish_write] {
+    every fetch: Fetch {
+      @is_under_way(fetch) == (old self).is_under_way(fetch)
+        and identical(@flights.get(fetch)?.held, (old @flights).get(fetch)?.held)
+    }
   }
 
   // A fetch that's spoiled stays so until it ends.
@@ -76,12 +87,12 @@ pub spec fn Cache.holds_good_reply(self, fetch: Fetch, now: Table) -> Bool {
 
 // Stands for one request to the server. Every cache numbers its tickets from 0, so this holds the
 // query too, and a reply that reaches the wrong cache can't become some other query's result.
-pub type Fetch { ticket: Int, internal query: Query }
+pub type Fetch { internal ticket: Int, internal query: Query }
 
 Fetch is Equal
 
 // Stands for a write that the server may have made, but that hasn't been reported yet.
-pub type PendingWrite { ticket: Int, internal table: Text }
+pub type PendingWrite { internal ticket: Int, internal table: Text }
 
 PendingWrite is Equal
 
@@ -138,6 +149,13 @@ pub spec fn Cache.has_spared(self, query: Query, earlier: Cache, notices: [Notic
     }
 }
 
+// Whether every fetch but one is as it was.
+pub spec fn Cache.keeps_fetches(self, earlier: Cache, apart_from: Fetch) -> Bool {
+  every fetch: Fetch {
+    fetch == apart_from or identical(@flights.get(fetch), earlier.flights.get(fetch))
+  }
+}
+
 pub fn Cache.new() -> Cache { Cache {} }
 
 // Returns the query's result if it's fresh, or none if it has to be fetched.
@@ -151,6 +169,7 @@ pub fn Cache.forget(edit self, query: Query) { @results.swap_remove(query) }
 pub fn Cache.start_fetch(edit self, take query: Query) -> Fetch {
   claim result.query == old query and not (old @flights).has(result) and @has_missed_nothing(result)
   claim every table: Table { @is_ready(result, table, table) }
+  claim @held_reply(result) is none and @keeps_fetches(old self, result)
 
   fetch = Fetch { ticket: @next_ticket, query }
   @next_ticket += 1
@@ -201,6 +220,8 @@ pub fn Cache.finish_fetch(edit self, fetch: Fetch, reply: Answer) -> Arrival
     other == query or identical(@get(other), (old self).get(other))
   }
 
+  claim @keeps_fetches(old self, fetch)
+
   // A fetch that isn't under way here, or already has its reply, changes nothing.
   claim if not is_expected { fails FetchEnded and identical(self, old self) }
 
@@ -249,7 +270,11 @@ fn settle(
 }
 
 // Ends a fetch that will get no reply. It does nothing if the fetch has already ended.
-pub fn Cache.cancel_fetch(edit self, fetch: Fetch) { @flights.swap_remove(fetch) }
+pub fn Cache.cancel_fetch(edit self, fetch: Fetch) {
+  claim not @is_under_way(fetch) and @keeps_fetches(old self, fetch)
+
+  @flights.swap_remove(fetch)
+}
 
 // Takes account of a write that the server has made, and returns a notice for each remembered
 // result that it patched or discarded. Report each write once, and those to one record in the order
@@ -277,7 +302,7 @@ pub fn Cache.report(edit self, write: Write) -> ignorable List<Notice> {
 
   claim every fetch: Fetch, seen: Table, before: Table, after: Table {
     if (old self).is_ready(fetch, seen, before) and is_step(fetch.query, write, before, after) {
-      @is_ready(fetch, seen, after)
+      @is_ready(fetch, seen, after) and @is_ready(fetch, after, after)
     }
   }
 

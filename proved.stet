@@ -1,9 +1,12 @@
 // The package's promises, as claims about a whole run of calls. Nothing here is for users to call.
 
+part proofs/running
+
 import ./answer { Answer }
-import ./cache { Arrival, Cache }
+import ./cache { Arrival, Cache, Fetch, Notice, PendingWrite }
 import ./meaning { Table, is_answer, is_known_outside, is_step }
 import ./query { Query }
+import ./value { Value }
 import ./write { Write }
 
 // Whether these are the states that the query's table went through, before and after each write.
@@ -64,4 +67,174 @@ pub fn fetch_among_outside_writes(
   }
 
   cache.finish_fetch(fetch, reply)
+}
+
+// Nor can holding the reply for one of the app's own writes: it's remembered when that finishes.
+pub fn held_among_outside_writes(
+  edit cache: Cache,
+  query: Query,
+  writes: [Write],
+  arrival: Size,
+  reply: Answer,
+) -> List<Notice> {
+  require arrival <= writes.size
+  proved require every write in writes { is_known_outside(query, write) }
+  proved require every write: PendingWrite {
+    if cache.is_pending(write) { write.table != query.table }
+  }
+
+  claim if any table: Table { is_answer(query, table, reply) } {
+    succeeds and result.has(Notice { query, outcome: :kept }) and cache.get(query) is not none
+  }
+
+  sent = cache.start_write(query.table)
+  fetch = cache.start_fetch(query)
+  for write in writes[..arrival] {
+    invariant cache.has_missed_nothing(fetch) and cache.held_reply(fetch) is none
+    invariant every each: PendingWrite {
+      (cache.is_pending(each) and each.table == query.table) == (each == sent)
+    }
+
+    cache.report(write)
+  }
+
+  _ = cache.finish_fetch(fetch, reply)
+  for write in writes[arrival..] {
+    invariant cache.has_missed_nothing(fetch) and cache.waits_only_for(fetch, sent)
+
+    cache.report(write)
+  }
+
+  cache.finish_write(sent)
+}
+
+// Anything that an app can do to a cache. A call that ends a fetch or a write names it by the
+// position of the call that started it.
+pub type Call =
+  | start_fetch(Query)
+  | finish_fetch(Size, Answer)
+  | cancel_fetch(Size)
+  | forget(Query)
+  | report(Write)
+  | start_write(Text)
+  | finish_write(Size)
+  | discard_table(Text)
+  | discard_all
+
+// What really happened to one query's table. Moment n is when n calls have been made.
+pub spec data Truth {
+  // The table at each moment, as the writes that had been reported by then left it.
+  tables: List<Table>,
+  // What the server read, for the fetch that started at each position.
+  readings: List<Reading>,
+}
+
+// By the moment `reported_by`, every write that the server had made to `table` has been reported.
+pub spec data Reading { table: Table, reported_by: Int }
+
+// What README.md says that an app has to ensure, for one query.
+spec fn is_fair(query: Query, calls: [Call], truth: Truth) -> Bool {
+  truth.tables.size == calls.size + 1
+    and truth.readings.size == calls.size
+    and every at in 0..calls.size { is_fair_at(at, query, calls, truth) }
+}
+
+spec fn is_fair_at(at: Int, query: Query, calls: [Call], truth: Truth) -> Bool {
+  call = calls.get(at) else return false
+  before = truth.tables.get(at) else return false
+  after = truth.tables.get(at + 1) else return false
+  match call {
+    :report(write) => is_step(query, write, before, after)
+    :discard_table(table) => table == query.table or identical(before, after)
+    :discard_all => true
+    :finish_fetch(start, reply) => identical(before, after)
+      and if calls.get(start) == :start_fetch(query) {
+        was_read(reply, start, query, truth) and is_announced(start, at, query, calls, truth)
+      }
+    else => identical(before, after)
+  }
+}
+
+spec fn was_read(reply: Answer, start: Int, query: Query, truth: Truth) -> Bool {
+  reading = truth.readings.get(start) else return false
+  is_answer(query, reading.table, reply) and is_recent(reading, start, truth)
+}
+
+// Whether the server read each record as it was at some moment since the fetch started. Those
+// moments may differ, since writes to different records can be reported out of order.
+spec fn is_recent(reading: Reading, start: Int, truth: Truth) -> Bool {
+  every id: Value {
+    any moment in start..=reading.reported_by {
+      truth.tables.get(moment) is some(table) and identical(table.get(id), reading.table.get(id))
+    }
+  }
+}
+
+// Whether the writes that a reply shows are reported before it arrives, or else before the end of
+// some write to its table that the app had started by then.
+spec fn is_announced(start: Int, arrival: Int, query: Query, calls: [Call], truth: Truth) -> Bool {
+  reading = truth.readings.get(start) else return false
+  reading.reported_by <= arrival
+    or any sent in 0..arrival { is_unfinished(sent, reading.reported_by, query, calls) }
+}
+
+// Whether the call at `sent` starts a write to the query's table that isn't finished by `moment`.
+spec fn is_unfinished(sent: Int, moment: Int, query: Query, calls: [Call]) -> Bool {
+  calls.get(sent) is some(:start_write(table))
+    and table == query.table
+    and every at in sent..moment {
+      not (calls.get(at) is some(:finish_write(start)) and start == sent)
+    }
+}
+
+// Makes any calls in any order, on any queries and tables, with fetches and writes overlapping as
+// they like. Wherever it stops, a result that's fresh is right, so no held or slow reply has
+// brought back old data or counted a write twice.
+pub fn any_calls(calls: [Call], stop: Size, query: Query, truth: ProofOnly<Truth>) -> Cache {
+  require stop <= calls.size
+  proved require is_fair(query, calls, truth)
+  claim result.is_right(query, truth.tables[stop])
+
+  var app = App {}
+  for at in 0..stop {
+    invariant app.is_sound(at, query, calls, truth)
+
+    app.make_call(at, query, calls, truth)
+  }
+
+  app.cache
+}
+
+// A cache, and what each call that started a fetch or a write returned.
+type App {
+  cache: Cache = Cache(),
+  fetches: Map<Int, Fetch> = Map(),
+  writes: Map<Int, PendingWrite> = Map(),
+}
+
+fn App.make_call(edit self, at: Size, query: Query, calls: [Call], truth: ProofOnly<Truth>) {
+  require at < calls.size
+  proved require is_fair_at(at, query, calls, truth), @is_sound(at, query, calls, truth)
+  claim @has_handles(at + 1, query, calls)
+  claim @has_ready_fetches(at + 1, query, truth)
+  claim @has_fair_replies(at + 1, query, calls, truth)
+  claim truth.tables.get(at + 1) is some(now) and @cache.is_right(query, now)
+
+  match calls[at] {
+    :start_fetch(asked) => @fetches[at] = @cache.start_fetch(asked)
+    :finish_fetch(start, reply) => if @fetches.get(start) is some(fetch) {
+      proof reading_is_ready(self, start, at, query, truth)
+      _ = @cache.finish_fetch(fetch, reply) catch _ { return }
+    }
+    :cancel_fetch(start) => if @fetches.get(start) is some(fetch) { @cache.cancel_fetch(fetch) }
+    :forget(asked) => @cache.forget(asked)
+    :report(write) => @cache.report(write)
+    :start_write(table) => @writes[at] = @cache.start_write(table)
+    :finish_write(start) => if @writes.get(start) is some(write) {
+      proof due_replies_are_good(self, start, at, query, calls, truth)
+      @cache.finish_write(write)
+    }
+    :discard_table(table) => @cache.discard_table(table)
+    :discard_all => @cache.discard_all()
+  }
 }
