@@ -3,13 +3,30 @@
 part proofs/patches
 
 import ./change { Change, Moves }
-import ./meaning { Table, is_answer, is_in_order, is_list }
+import ./meaning { Table, drops_off, is_answer, is_in_order, is_list }
 import ./query { Query, precedes }
 import ./record { Record }
 
 pub type Answer = rows(List<Record>) | count(Size)
 
 pub type Outcome = kept | patched | discarded
+
+// Whether a change says enough that the answer mustn't be discarded. `now` is its record afterward.
+internal spec fn Answer.can_follow(self, query: Query, change: Change, now: Record?) -> Bool {
+  match self {
+    :count(count) => count < Size.largest()
+      and (change.is_known_edit() or (change.has_known_start() and change.has_known_end(query)))
+    :rows(rows) => can_patch(rows, query, change, now)
+  }
+}
+
+spec fn can_patch(rows: [Record], query: Query, change: Change, now: Record?) -> Bool {
+  if query.limit != rows.size { return change.is_known_edit() or change.has_known_end(query) }
+  not drops_off(query, rows, change.after.id, now)
+    and (change.has_known_end(query)
+      or (change.is_known_edit()
+        and every key in query.order { not change.changed.has(key.field) }))
+}
 
 // Patches the answer if it's certain what the query now returns. If the outcome is :discarded, the
 // answer mustn't be used again.
@@ -21,6 +38,16 @@ internal fn Answer.apply(edit self, query: Query, change: Change) -> Outcome {
     }
   } by {
     meaning.count_follows(query, before, after, change.after.id)
+  }
+
+  claim every before: Table, after: Table {
+    if is_answer(query, before, old self)
+        and change.leads(query, before, after)
+        and (old self).can_follow(query, change, after.get(change.after.id)) {
+      result != :discarded
+    }
+  } by {
+    meaning.count_without(query, before, change.after.id)
   }
 
   match edit self {
@@ -51,6 +78,16 @@ fn apply_to_rows(edit rows: List<Record>, query: Query, change: Change) -> Outco
   } by {
     patch_is_right(old rows, query, change, before, after)
     meaning.order_is_ignored(query, after, patch_for(old rows, query, change).rows(old rows), rows)
+  }
+
+  claim every before: Table, after: Table {
+    if is_list(query, before, old rows)
+        and change.leads(query, before, after)
+        and can_patch(old rows, query, change, after.get(change.after.id)) {
+      result != :discarded
+    }
+  } by {
+    patch_is_found(old rows, query, change, before, after)
   }
 
   match take patch_for(rows, query, change) {

@@ -4,7 +4,7 @@ part proofs/holding, proofs/reporting
 
 import ./answer { Answer, Outcome }
 import ./change { change_for }
-import ./meaning { Table, is_answer, is_known_outside, is_step }
+import ./meaning { Table, is_answer, is_known_outside, is_step, says_enough }
 import ./missed { Missed }
 import ./query { Query }
 import ./reply { BadReply, accept }
@@ -292,6 +292,16 @@ pub fn Cache.report(edit self, write: Write) -> ignorable List<Notice> {
     if is_known_outside(query, write) { identical(@get(query), (old self).get(query)) }
   }
 
+  // If the write says enough, the result is still fresh, so it has been patched if it had to be.
+  claim every query: Query, before: Table, after: Table {
+    if (old self).get(query) is some(answer)
+        and is_answer(query, before, answer)
+        and is_step(query, write, before, after)
+        and says_enough(query, answer, write, after.get(write.after.id)) {
+      @get(query) is not none
+    }
+  }
+
   // No result changes without a notice.
   claim every query: Query {
     identical(@get(query), (old self).get(query)) or result.has(Notice {
@@ -374,7 +384,11 @@ fn follow(edit answer: Answer, query: Query, write: Write) -> Outcome {
   claim has_followed(query, write, old answer, answer, result) by {
     prove every before: Table, after: Table {
       if is_answer(query, before, old answer) and is_step(query, write, before, after) {
-        result == :discarded or is_answer(query, after, answer)
+        if result == :discarded {
+          not says_enough(query, old answer, write, after.get(write.after.id))
+        } else {
+          is_answer(query, after, answer)
+        }
       }
     } by {
       if change_for(query, write) is none {

@@ -1,6 +1,9 @@
 // What a write may have done to one record, as one query sees it.
 
-import ./meaning { Table, is_in, is_known_outside, is_part_of, is_true_of, looks_same }
+import ./meaning {
+  Table, is_in, is_known_outside, is_part_of, is_true_of, looks_same, is_plain_edit, tells_end,
+  tells_start, says_unchanged,
+}
 import ./query { Condition, Query }
 import ./record { Record, id_field }
 import ./value { Value }
@@ -53,6 +56,22 @@ pub spec fn Change.leads(self, query: Query, before: Table, after: Table) -> Boo
   }
 }
 
+// Whether it's certain if the record ends up in, and its whole row is known if it does.
+pub spec fn Change.has_known_end(self, query: Query) -> Bool {
+  not (@moves.enters or @moves.stays_in)
+    or (not (@moves.leaves or @moves.stays_out)
+      and every field in query.fields { @after.get(field) is not none })
+}
+
+pub spec fn Change.has_known_start(self) -> Bool {
+  not (@moves.stays_out or @moves.enters) or not (@moves.leaves or @moves.stays_in)
+}
+
+// Whether the record stays in or stays out, and each value that may have changed is known.
+pub spec fn Change.is_known_edit(self) -> Bool {
+  not (@moves.enters or @moves.leaves) and every field in @changed { @after.get(field) is not none }
+}
+
 // Returns none if the write can't have made any difference to the query.
 pub fn change_for(query: Query, write: Write) -> Change? {
   claim if is_known_outside(query, write) { result is none }
@@ -66,6 +85,14 @@ pub fn change_for(query: Query, write: Write) -> Change? {
     }
   }
 
+  // Nothing that the write says is lost.
+  claim if result is some(change) {
+    (if tells_end(query, write) { change.has_known_end(query) })
+      and (if tells_start(query, write) { change.has_known_start() })
+      and (if is_plain_edit(query, write) { change.is_known_edit() })
+      and every field in change.changed { not says_unchanged(write, field) }
+  }
+
   if query.table != write.table { return none }
   moves = moves_for(query, write)
   if not (moves.enters or moves.leaves or moves.stays_in) { return none }
@@ -73,7 +100,11 @@ pub fn change_for(query: Query, write: Write) -> Change? {
   if not (moves.enters or moves.leaves) and changed.is_empty() { return none }
 
   var after = Record(write.after.id)
-  for field in query.fields {
+  for at, field in query.fields {
+    invariant every each in query.fields[..at] {
+      write.value_after(each) is none or after.get(each) is not none
+    }
+
     invariant after.id == write.after.id
     invariant every each: Text {
       after.get(each) is none

@@ -50,23 +50,80 @@ pub spec fn is_true_of(write: Write, before: Record?, after: Record?) -> Bool {
 // Whether a write is to another table, or shows that its record was outside the query on both
 // sides.
 pub spec fn is_known_outside(query: Query, write: Write) -> Bool {
-  was_out = write.existed == false or any each in query.conditions { rules_out(each, write.before) }
-  ends_out = write.exists == false or any each in query.conditions {
+  write.table != query.table or (says_was_out(query, write) and says_ends_out(query, write))
+}
+
+spec fn says_was_out(query: Query, write: Write) -> Bool {
+  write.existed == false or any each in query.conditions { rules_out(each, write.before) }
+}
+
+spec fn says_ends_out(query: Query, write: Write) -> Bool {
+  write.exists == false or any each in query.conditions {
     rules_out(each, write.after)
       or (write.existed == true
         and rules_out(each, write.before)
         and says_unchanged(write, each.field))
   }
-
-  write.table != query.table or (was_out and ends_out)
 }
 
 spec fn rules_out(condition: Condition, known: Record) -> Bool {
   known.get(condition.field) is some(value) and not condition.accepts(value)
 }
 
-spec fn says_unchanged(write: Write, field: Text) -> Bool {
+pub spec fn says_unchanged(write: Write, field: Text) -> Bool {
   write.also_changed is some(changed) and not changed.has(field) and write.after.get(field) is none
+}
+
+spec fn gives_after(write: Write, field: Text) -> Bool {
+  write.after.get(field) is not none
+    or (write.existed == true
+      and write.before.get(field) is not none
+      and says_unchanged(write, field))
+}
+
+// Whether a write settles whether its record was in.
+pub spec fn tells_start(query: Query, write: Write) -> Bool {
+  says_was_out(query, write)
+    or (write.existed == true
+      and every each in query.conditions { write.before.get(each.field) is not none })
+}
+
+// Whether a write settles whether its record ends up in, and gives its whole row if it does.
+pub spec fn tells_end(query: Query, write: Write) -> Bool {
+  says_ends_out(query, write)
+    or (write.exists == true
+      and (every each in query.conditions { gives_after(write, each.field) })
+      and every field in query.fields { gives_after(write, field) })
+}
+
+// Whether a write is an update that leaves alone what the query's conditions test, and gives each
+// of the query's fields that it may change. It needn't say whether the record is in.
+pub spec fn is_plain_edit(query: Query, write: Write) -> Bool {
+  write.existed == true
+    and write.exists == true
+    and (every each in query.conditions { says_unchanged(write, each.field) })
+    and every field in query.fields { says_unchanged(write, field) or gives_after(write, field) }
+}
+
+// Whether a write says enough that an answer mustn't be discarded. `now` is its record afterward.
+pub spec fn says_enough(query: Query, answer: Answer, write: Write, now: Record?) -> Bool {
+  match answer {
+    :count(count) => count < Size.largest()
+      and (is_plain_edit(query, write) or (tells_start(query, write) and tells_end(query, write)))
+    :rows(rows) if query.limit != rows.size =>
+      is_plain_edit(query, write) or tells_end(query, write)
+    :rows(page) => not drops_off(query, page, write.after.id, now)
+      and (tells_end(query, write)
+        or (is_plain_edit(query, write)
+          and every key in query.order { says_unchanged(write, key.field) }))
+  }
+}
+
+// Whether a record that a page lists has left the query, or moved past the page's last row.
+pub spec fn drops_off(query: Query, page: [Record], id: Value, now: Record?) -> Bool {
+  last = page.last() else return false
+  page.any(row => row.id == id)
+    and not (is_in(query, now) and now is some(real) and not comes_before(query.order, last, real))
 }
 
 // Whether one record sorts before another.

@@ -150,3 +150,20 @@ proof fn replacement_is_right(rows: [Record], at: Size, query: Query, row: Recor
     }
   }
 }
+
+proof fn patch_is_found(rows: [Record], query: Query, change: Change, before: Table, after: Table) {
+  require is_list(query, before, rows), change.leads(query, before, after)
+  require can_patch(rows, query, change, after.get(change.after.id))
+  claim if patch_for(rows, query, change) returns patch { patch is not :discard }
+
+  if rows.find_where(row => row.id == change.after.id) is some(at) {
+    prove is_row(query, rows[at], before.get(change.after.id))
+    if patched_row(rows[at], change) returns some(row)
+        and after.get(change.after.id) is some(real)
+        and is_in(query, real) {
+      prove row.get(record.id_field) == change.after.id
+      prove meaning.sort_alike(query.order, row, real)
+      meaning.only_keys_matter(query.order, row, real, rows[rows.size - 1])
+    }
+  }
+}

@@ -21,7 +21,11 @@ spec fn has_followed(
     and (if is_known_outside(query, write) { outcome == :kept })
     and every before: Table, after: Table {
       if is_answer(query, before, first) and is_step(query, write, before, after) {
-        outcome == :discarded or is_answer(query, after, second)
+        if outcome == :discarded {
+          not says_enough(query, first, write, after.get(write.after.id))
+        } else {
+          is_answer(query, after, second)
+        }
       }
     }
 }
