@@ -4,7 +4,7 @@ part proofs/holding, proofs/reporting
 
 import ./answer { Answer, Outcome }
 import ./change { change_for }
-import ./meaning { Table, is_answer, is_known_outside, is_step, says_enough }
+import ./meaning { Table, is_answer, is_known_outside, is_step, says_enough, says_enough_for_reply }
 import ./missed { Missed }
 import ./query { Query }
 import ./reply { BadReply, accept }
@@ -66,6 +66,12 @@ pub spec fn Cache.is_under_way(self, fetch: Fetch) -> Bool { @flights.has(fetch)
 
 pub spec fn Cache.is_pending(self, write: PendingWrite) -> Bool { @pending.has(write) }
 
+pub spec fn Cache.has_nothing_pending(self, table: Str) -> Bool {
+  every write: PendingWrite {
+    if @pending.has(write) { write.table != table }
+  }
+}
+
 pub spec fn Cache.held_reply(self, fetch: Fetch) -> Answer? { @flights.get(fetch)?.held?.answer }
 
 // Whether a fetch's reply is held, and will be for as long as this write is unfinished.
@@ -124,6 +130,11 @@ FetchEnded is Shown {
 
 pub spec fn Cache.has_missed_nothing(self, fetch: Fetch) -> Bool {
   @flights.get(fetch) is some(flight) and flight.missed.is_empty()
+}
+
+// Whether enough is known of the writes that a fetch has missed for its reply to catch up.
+pub spec fn Cache.knows_what_was_missed(self, fetch: Fetch) -> Bool {
+  @flights.get(fetch) is some(flight) and flight.missed.is_known(fetch.query)
 }
 
 // Whether a fetch has missed writes that nobody could describe, so that no reply to it can be used.
@@ -187,6 +198,7 @@ pub fn Cache.finish_fetch(edit self, fetch: Fetch, reply: Answer) -> Arrival
   claim every seen: Table, now: Table {
     if is_expected and (old self).is_ready(fetch, seen, now) and is_answer(query, seen, reply) {
       succeeds
+        and (if (old self).knows_what_was_missed(fetch) { result != :discarded })
         and (if (old self).is_right(query, now) { @is_right(query, now) })
         and if result is :kept | :patched { @get(query) is not none and @is_right(query, now) }
     }
@@ -256,10 +268,12 @@ fn settle(
   }
 
   claim every seen: Table, now: Table {
-    if missed.leads(query, seen, now)
-        and is_answer(query, seen, old reply)
-        and result != :discarded {
-      results.get(query) is some(fresh) and is_answer(query, now, fresh)
+    if missed.leads(query, seen, now) and is_answer(query, seen, old reply) {
+      if result == :discarded {
+        not missed.is_known(query)
+      } else {
+        results.get(query) is some(fresh) and is_answer(query, now, fresh)
+      }
     }
   }
 
@@ -319,6 +333,12 @@ pub fn Cache.report(edit self, write: Write) -> ignorable List<Notice> {
   claim every fetch: Fetch {
     if (old self).has_missed_nothing(fetch) and is_known_outside(fetch.query, write) {
       @has_missed_nothing(fetch)
+    }
+  }
+
+  claim every fetch: Fetch {
+    if (old self).knows_what_was_missed(fetch) and says_enough_for_reply(fetch.query, write) {
+      @knows_what_was_missed(fetch)
     }
   }
 
@@ -457,6 +477,15 @@ pub fn Cache.finish_write(edit self, write: PendingWrite) -> ignorable List<Noti
           result.has(Notice { query: fetch.query, outcome: :kept })
             and @get(fetch.query) is not none
         }
+    }
+  }
+
+  // So is one that knows enough of what it missed.
+  claim every fetch: Fetch, now: Table {
+    if (old self).waits_only_for(fetch, write)
+        and (old self).holds_good_reply(fetch, now)
+        and (old self).knows_what_was_missed(fetch) {
+      @get(fetch.query) is not none
     }
   }
 

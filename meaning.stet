@@ -119,6 +119,15 @@ pub spec fn says_enough(query: Query, answer: Answer, write: Write, now: Record?
   }
 }
 
+// Whether a write says enough that a reply which missed it mustn't be discarded. A count may or may
+// not include the write, and a page may lose a row, so this is only promised of a list with no
+// limit.
+pub spec fn says_enough_for_reply(query: Query, write: Write) -> Bool {
+  not query.is_count
+    and query.limit is none
+    and (write.table != query.table or is_plain_edit(query, write) or tells_end(query, write))
+}
+
 // Whether a record that a page lists has left the query, or moved past the page's last row.
 pub spec fn drops_off(query: Query, page: [Record], id: Value, now: Record?) -> Bool {
   last = page.last() else return false

@@ -7,7 +7,7 @@ part proofs/catching_up
 
 import ./answer { Answer, Outcome }
 import ./change { Change, Moves, change_for }
-import ./meaning { Table, is_answer, is_known_outside, is_step, looks_same }
+import ./meaning { Table, is_answer, is_known_outside, is_step, looks_same, says_enough_for_reply }
 import ./query { Query }
 import ./record { Record }
 import ./value { Value }
@@ -31,6 +31,17 @@ spec fn Missed.covers(self, query: Query, id: Value, seen: Record?, now: Record?
 
 pub spec fn Missed.is_empty(self) -> Bool { @changes.is_empty() and not @has_gap }
 
+// Whether enough is known of every missed write that a reply which is right can catch up.
+pub spec fn Missed.is_known(self, query: Query) -> Bool {
+  not @has_gap and every id: Value {
+    if @changes.get(id) is some(change) {
+      not query.is_count
+        and query.limit is none
+        and (change.is_known_edit() or change.has_known_end(query))
+    }
+  }
+}
+
 pub fn Missed.new() -> Missed {
   claim result.is_empty()
   claim every query: Query {
@@ -43,6 +54,7 @@ pub fn Missed.new() -> Missed {
 pub fn Missed.add(edit self, query: Query, write: Write) {
   claim if is_known_outside(query, write) { identical(self, old self) }
   claim @has_gap == old @has_gap
+  claim if (old self).is_known(query) and says_enough_for_reply(query, write) { @is_known(query) }
 
   claim every seen: Table, before: Table, after: Table {
     if (old self).leads(query, seen, before) and is_step(query, write, before, after) {
@@ -64,7 +76,7 @@ pub fn Missed.catch_up(self, query: Query, edit reply: Answer) -> Outcome {
   claim if @has_gap { result == :discarded }
   claim every seen: Table, now: Table {
     if @leads(query, seen, now) and is_answer(query, seen, old reply) {
-      result == :discarded or is_answer(query, now, reply)
+      if result == :discarded { not @is_known(query) } else { is_answer(query, now, reply) }
     }
   } by {
     if result != :discarded { last_change_arrives(self, query, seen, now, reply) }
@@ -79,7 +91,15 @@ pub fn Missed.catch_up(self, query: Query, edit reply: Answer) -> Outcome {
     match reply.apply(query, @changes.value_at(at)) {
       :kept => {}
       :patched => outcome = :patched
-      :discarded => return :discarded
+      :discarded => {
+        prove every seen: Table, now: Table {
+          if @leads(query, seen, now) and is_answer(query, seen, old reply) { not @is_known(query) }
+        } by {
+          next_change_leads(self, query, seen, now, at)
+        }
+
+        return :discarded
+      }
     }
 
     prove every seen: Table, now: Table {
@@ -113,6 +133,12 @@ fn joined(query: Query, first: Change, second: Change) -> Change {
     }
   }
 
+  claim if second.has_known_end(query) or (first.has_known_end(query) and second.is_known_edit()) {
+    result.has_known_end(query)
+  }
+
+  claim if first.is_known_edit() and second.is_known_edit() { result.is_known_edit() }
+
   a = first.moves
   b = second.moves
   moves = Moves {
@@ -128,7 +154,15 @@ fn joined(query: Query, first: Change, second: Change) -> Change {
   }
 
   var after = second.after
-  for field in query.fields {
+  for at, field in query.fields {
+    invariant every each: Text {
+      second.after.get(each) is none or after.get(each) is not none
+    }
+
+    invariant every each in query.fields[..at] {
+      second.changed.has(each) or first.after.get(each) is none or after.get(each) is not none
+    }
+
     invariant every each: Text {
       after.get(each) == second.after.get(each)
         or (query.fields.has(each)

@@ -4,7 +4,7 @@ part proofs/running
 
 import ./answer { Answer }
 import ./cache { Arrival, Cache, Fetch, Notice, PendingWrite }
-import ./meaning { Table, is_answer, is_known_outside, is_step }
+import ./meaning { Table, is_answer, is_known_outside, is_step, says_enough_for_reply }
 import ./query { Query }
 import ./value { Value }
 import ./write { Write }
@@ -26,16 +26,25 @@ pub fn fetch_among_writes(
   reply: Answer,
   tables: ProofOnly<List<Table>>,
 ) {
+  spec ends_fresh = (old cache).has_nothing_pending(query.table)
+    and every write in writes { says_enough_for_reply(query, write) }
+
   require arrival <= writes.size
   proved require is_history(query, writes, tables), cache.is_right(query, tables[0])
   proved require any moment in 0..=arrival { is_answer(query, tables[moment], reply) }
   claim succeeds and cache.is_right(query, tables[writes.size])
+
+  // If each write says enough, and there's none to wait for, then the result is fresh at the end.
+  claim if ends_fresh { cache.get(query) is not none }
 
   fetch = cache.start_fetch(query)
   for at in 0..arrival {
     invariant cache.is_right(query, tables[at])
     invariant every moment in 0..=at { cache.is_ready(fetch, tables[moment], tables[at]) }
     invariant cache.held_reply(fetch) is none
+    invariant if ends_fresh {
+      cache.knows_what_was_missed(fetch) and cache.has_nothing_pending(query.table)
+    }
 
     cache.report(writes[at])
     prove cache.is_ready(fetch, tables[0], tables[at + 1])
@@ -43,6 +52,7 @@ pub fn fetch_among_writes(
 
   _ = cache.finish_fetch(fetch, reply)
   for at in arrival..writes.size {
+    invariant if ends_fresh { cache.get(query) is not none }
     invariant cache.is_right(query, tables[at])
 
     cache.report(writes[at])
@@ -57,11 +67,14 @@ pub fn fetch_among_outside_writes(
   reply: Answer,
 ) -> Arrival {
   proved require every write in writes { is_known_outside(query, write) }
-  claim if succeeds { result is :kept | :held }
+  claim if succeeds {
+    result == if (old cache).has_nothing_pending(query.table) { :kept } else { :held }
+  }
 
   fetch = cache.start_fetch(query)
   for write in writes {
     invariant cache.has_missed_nothing(fetch)
+    invariant every each: PendingWrite { cache.is_pending(each) == (old cache).is_pending(each) }
 
     cache.report(write)
   }
@@ -79,9 +92,7 @@ pub fn held_among_outside_writes(
 ) -> List<Notice> {
   require arrival <= writes.size
   proved require every write in writes { is_known_outside(query, write) }
-  proved require every write: PendingWrite {
-    if cache.is_pending(write) { write.table != query.table }
-  }
+  proved require cache.has_nothing_pending(query.table)
 
   claim if any table: Table { is_answer(query, table, reply) } {
     succeeds and result.has(Notice { query, outcome: :kept }) and cache.get(query) is not none

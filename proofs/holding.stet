@@ -29,6 +29,15 @@ spec fn have_settled(
           notices.has(Notice { query: fetch.query, outcome: :kept }) and later.has(fetch.query)
         }
     })
+    and (every now: Table {
+      every fetch in fetches {
+        if is_good(fetch.query, flights.get(fetch), now)
+            and flights.get(fetch) is some(flight)
+            and flight.missed.is_known(fetch.query) {
+          later.has(fetch.query)
+        }
+      }
+    })
     and every query: Query {
       identical(later.get(query), earlier.get(query))
         or (later.has(query)

@@ -36,6 +36,9 @@ spec fn has_taken_in(query: Query, write: Write, earlier: Flight?, later: Flight
   second = later else return false
   identical(second.held, first.held)
     and second.missed.has_gap == first.missed.has_gap
+    and (if first.missed.is_known(query) and says_enough_for_reply(query, write) {
+      second.missed.is_known(query)
+    })
     and (if is_known_outside(query, write) { identical(first, second) })
     and every seen: Table, before: Table, after: Table {
       if first.missed.leads(query, seen, before) and is_step(query, write, before, after) {
