@@ -10,9 +10,31 @@ import ./record { Record, id_field }
 import ./value { Value }
 import ./write { Write }
 
+// What a condition means. The code has its own version, `Condition.accepts`. Keep the two apart, so
+// that a slip in one doesn't change both.
+pub spec fn meets(value: Value, condition: Condition) -> Bool {
+  bound = condition.operand
+  is_in_reach = not value.is_null() and kind_of(value) == kind_of(bound)
+  match condition.comparison {
+    :equal => value == bound
+    :below => is_in_reach and value < bound
+    :at_most => is_in_reach and not bound < value
+    :above => is_in_reach and bound < value
+    :at_least => is_in_reach and not value < bound
+  }
+}
+
+spec type Kind = null | bool | number | text
+
+spec fn kind_of(value: Value) -> Kind {
+  if value.is_null() { return :null }
+  if value.as_bool() is not none { return :bool }
+  if value.as_text() is not none { :text } else { :number }
+}
+
 // Whether the record exists and meets all of the query's conditions.
 pub spec fn is_in(query: Query, record: Record?) -> Bool {
-  record is some(real) and every each in query.conditions { each.accepts(real.value(each.field)) }
+  record is some(real) and every each in query.conditions { meets(real.value(each.field), each) }
 }
 
 pub spec fn agree_on(fields: [Text], a: Record, b: Record) -> Bool {
@@ -67,7 +89,7 @@ spec fn says_ends_out(query: Query, write: Write) -> Bool {
 }
 
 spec fn rules_out(condition: Condition, known: Record) -> Bool {
-  known.get(condition.field) is some(value) and not condition.accepts(value)
+  known.get(condition.field) is some(value) and not meets(value, condition)
 }
 
 pub spec fn says_unchanged(write: Write, field: Text) -> Bool {

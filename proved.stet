@@ -1,11 +1,11 @@
 // The package's promises, as claims about a whole run of calls. Nothing here is for users to call.
 
-part proofs/running
+part plain_terms, proofs/running
 
 import ./answer { Answer }
 import ./cache { Arrival, Cache, Fetch, Notice, PendingWrite }
 import ./meaning { Table, is_answer, is_known_outside, is_step, says_enough_for_reply }
-import ./query { Query }
+import ./query { Condition, Query }
 import ./value { Value }
 import ./write { Write }
 

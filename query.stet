@@ -1,6 +1,6 @@
 // What a query asks for: which records, in what order, and which of their fields.
 
-import ./meaning { comes_before }
+import ./meaning { comes_before, meets }
 import ./record { Record }
 import ./value { ToValue, Value }
 
@@ -96,6 +96,8 @@ internal fn Query.is_full_at(self, size: Size) -> Bool { @limit is some(limit) a
 
 // A range only holds values of its operand's kind, so "7" isn't above 5, and null isn't below it.
 internal fn Condition.accepts(self, value: Value) -> Bool {
+  claim result == meets(value, self)
+
   match @comparison {
     :equal => value == @operand
     :below => value.is_comparable(@operand) and value < @operand

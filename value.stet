@@ -14,6 +14,7 @@ pub type Value {
   rest: Int = 0,
   words: Text = "",
 }
+  claim Int(Kind.null) <= @kind <= Int(Kind.text)
 
 Value is Ordered
 

@@ -46,6 +46,26 @@ test "floats keep their order, and read back" (a: F64, b: F64) {
   expect (Value.of(a) < Value.of(b)) == (a < b) and Value.of(a).as_float() == a
 }
 
+// Two floats that are drawn apart are seldom close, and it's close ones that rounding would
+// confuse.
+test "a float is below the next one" (number: F64) {
+  low = number.abs()
+  if not low.is_finite() { return }
+  high = F64.from_bits(low.bits() + 1)
+  expect Value.of(low) < Value.of(high) and Value.of(-high) < Value.of(-low)
+}
+
+test "an Int and a float near it compare exactly" (whole: Int) {
+  // Doubling makes both whole, so that they can be compared as integers.
+  float = F64(whole) + each(-0.5, 0.0, 0.5)
+  high = (float / 4294967296.0).floor()
+  low = (float - high * 4294967296.0) * 2.0
+  doubled = i128(high.to_int() else panic("it's below 2^32")) * 8589934592
+    + (low.to_int() else panic("it's below 2^33"))
+  expect (Value.of(whole) < Value.of(float)) == (i128(whole) * 2 < doubled)
+  expect (Value.of(whole) == Value.of(float)) == (i128(whole) * 2 == doubled)
+}
+
 test "the other kinds read back" (flag: Bool, number: Int, words: Text) {
   expect Value.of(flag).as_bool() == flag
   expect Value.of(number).as_int() == number
