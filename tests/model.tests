@@ -2,26 +2,32 @@
 
 import random { Rng }
 import stale { Answer, Cache, Fetch, Notice, Outcome, PendingWrite }
-import ./server { Event, Question, Table, random_event, random_question }
+import ./server {
+  Database, Event, Palette, Question, random_event, random_palette, random_question, random_table,
+  table_names,
+}
 
 data Request {
   question: Question,
   fetch: Fetch,
   // The server answers at some moment between the fetch's start and its finish.
   reply: Answer? = none,
+  // The reply as it's sent, which may have more fields.
+  padded_reply: Answer? = none,
   missed_only_outside: Bool = true,
 }
 
 // One of the app's own writes. It has an event once the server has made it.
-data Sent { pending: PendingWrite, event: Event? = none }
+data Sent { table: Int, pending: PendingWrite, event: Event? = none }
 
 type App {
   rng: Rng,
+  palette: Palette,
   questions: List<Question>,
   cache: Cache = Cache(),
-  // The table after the reported writes, and the server's, which may be ahead of that.
-  table: Table = Map(),
-  served: Table = Map(),
+  // The rows after the reported writes, and the server's, which may be ahead of those.
+  reported: Database = Map(),
+  served: Database = Map(),
   sent: List<Sent> = [],
   requests: List<Request> = [],
   held: Int = 0,
@@ -31,19 +37,21 @@ type App {
 
 fn App.new(seed: u64) -> App {
   var rng = random.new(seed), questions = List<Question>()
-  for _ in 0..5 {
-    question = random_question(edit rng)
+  palette = random_palette(edit rng)
+  for _ in 0..6 {
+    question = random_question(edit rng, palette)
     if questions.all(other => other.query() != question.query()) { questions.push(question) }
   }
 
-  App { rng, questions }
+  App { rng, palette, questions }
 }
 
 fn App.step(edit self) {
+  table = random_table(edit @rng)
   match @rng.below(12) {
-    0 if @rng.below(20) == 0 => @write_in_bulk()
-    0..=1 => if @make_write() is some(event) { @report(event) }
-    2 => @sent.push(Sent { pending: @cache.start_write("things") })
+    0 if @rng.below(20) == 0 => @write_in_bulk(if @rng.below(4) == 0 { none } else { table })
+    0..=1 => if @make_write(table) is some(event) { @report(event) }
+    2 => @sent.push(Sent { table, pending: @cache.start_write(table_names[table]) })
     3..=4 => {
       question = @questions[@rng.below(@questions.size)]
       @requests.push(Request { question, fetch: @cache.start_fetch(question.query()) })
@@ -54,14 +62,14 @@ fn App.step(edit self) {
 
   if @sent.is_empty() { expect @held == 0 }
   for question in @questions {
-    if @cache.get(question.query()) is some(answer) { expect answer == question.answer(@table) }
+    if @cache.get(question.query()) is some(answer) { expect answer == question.answer(@reported) }
   }
 }
 
 // Writes to one record have to be reported in order, so this gives up on one that's still pending.
-fn App.make_write(edit self) -> Event? {
-  event = random_event(edit @rng, @served)
-  if @sent.any(sent => sent.event?.id == event.id) { return none }
+fn App.make_write(edit self, table: Int) -> Event? {
+  event = random_event(edit @rng, @palette, table, @served)
+  if @sent.any(sent => sent.table == table and sent.event?.id == event.id) { return none }
   event.happen(edit @served)
   event
 }
@@ -71,7 +79,7 @@ fn App.advance_write(edit self) {
   sent = @sent.remove(@rng.below(@sent.size))
   if sent.event is some(event) {
     @report(event)
-  } else if @make_write() is some(event) {
+  } else if @make_write(sent.table) is some(event) {
     @sent.push(Sent { ..sent, event })
     return
   }
@@ -85,7 +93,7 @@ fn App.advance_write(edit self) {
 
 fn App.report(edit self, event: Event) {
   earlier = copy @cache
-  event.happen(edit @table)
+  event.happen(edit @reported)
   notices = @cache.report(event.write)
 
   var expected = List<Notice>()
@@ -113,14 +121,33 @@ fn App.report(edit self, event: Event) {
   }
 }
 
-fn App.write_in_bulk(edit self) {
+// Changes one table, or else both, without describing how.
+fn App.write_in_bulk(edit self, only: Int?) {
   for _ in 0..3 {
-    if @make_write() is some(event) { event.happen(edit @table) }
+    if @make_write(only else @rng.below(2)) is some(event) { event.happen(edit @reported) }
   }
 
-  remembered = @questions.count(question => @cache.get(question.query()) is not none)
-  expect @cache.discard_table("things").size == remembered
-  for edit request in @requests { request.missed_only_outside = false }
+  earlier = copy @cache
+  notices = if only is some(table) {
+    @cache.discard_table(table_names[table])
+  } else {
+    @cache.discard_all()
+  }
+
+  var expected = List<Notice>()
+  for question in @questions {
+    query = question.query()
+    is_hit = only is none or only == question.table
+    expect @cache.get(query) == if is_hit { none } else { earlier.get(query) }
+    if is_hit and earlier.get(query) is not none {
+      expected.push(Notice { query, outcome: :discarded })
+    }
+  }
+
+  expect notices.size == expected.size and expected.all(notice => notices.has(notice))
+  for edit request in @requests {
+    if only is none or only == request.question.table { request.missed_only_outside = false }
+  }
 }
 
 fn App.advance_request(edit self) {
@@ -131,15 +158,20 @@ fn App.advance_request(edit self) {
     @cache.cancel_fetch(request.fetch)
     @cache.forget(query)
   } else if request.reply is some(reply) {
-    outcome = @cache.finish_fetch(request.fetch, reply)
-    expect (outcome == :held) == not @sent.is_empty()
+    outcome = @cache.finish_fetch(request.fetch, request.padded_reply else reply)
+    expect (outcome == :held) == @sent.any(sent => sent.table == request.question.table)
     if outcome == :held { @held += 1 }
     if request.missed_only_outside { expect outcome is :kept | :held }
     if outcome == :kept { expect @cache.get(query) == reply }
     if outcome == :patched { expect @cache.get(query) is some(answer) and answer != reply }
     @seen.increment("reply {outcome}")
   } else {
-    @requests.push(Request { ..request, reply: request.question.answer(@served) })
+    extra = [1, 2, 3].filter(_ => @rng.below(4) == 0)
+    @requests.push(Request {
+      ..request,
+      reply: request.question.answer(@served),
+      padded_reply: request.question.answer(@served, extra),
+    })
   }
 }
 

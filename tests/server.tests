@@ -4,19 +4,75 @@
 import random { Rng }
 import stale { Answer, Query, Record, Value, Write }
 
-// A value is a number from 0 to 4, in the order that they sort: null, 1, 2, 2.5 and "a".
-const value_count = 5
-const id_count = 6
-const field_names: List<Text> = ["id", "x", "y", "z"]
+type Kind = null | bool | number | text
 
-// Each row has a value for each of `field_names`, except that the first is its id.
+// A value here is its position in this list, which is in the order that README.md gives. Where a
+// number has two spellings, records use the first and queries the second.
+fn ladder() -> List<(Kind, Value, Value)> {
+  [
+    (:null, stale.null, stale.null),
+    (:bool, Value.of(false), Value.of(false)),
+    (:bool, Value.of(true), Value.of(true)),
+    (:number, Value.of(-1e19), Value.of(-1e19)),
+    (:number, Value.of(-1.5), Value.of(-1.5)),
+    (:number, Value.of(-1), Value.of(-1.0)),
+    (:number, Value.of(-0.5), Value.of(-0.5)),
+    (:number, Value.of(0), Value.of(-0.0)),
+    (:number, Value.of(1), Value.of(1.0)),
+    (:number, Value.of(2.0), Value.of(2)),
+    (:number, Value.of(2.5), Value.of(2.5)),
+    (:number, Value.of(10), Value.of(10.0)),
+    (:number, Value.of(9_007_199_254_740_992.0), Value.of(9_007_199_254_740_992)),
+    (:number, Value.of(9_007_199_254_740_993), Value.of(9_007_199_254_740_993)),
+    (:number, Value.of(F64.infinity()), Value.of(F64.infinity())),
+    (:number, Value.of(0.0 / 0.0), Value.of(-(0.0 / 0.0))),
+    (:text, Value.of(""), Value.of("")),
+    (:text, Value.of("10"), Value.of("10")),
+    (:text, Value.of("2"), Value.of("2")),
+    (:text, Value.of("A"), Value.of("A")),
+    (:text, Value.of("Z"), Value.of("Z")),
+    (:text, Value.of("a"), Value.of("a")),
+    (:text, Value.of("a "), Value.of("a ")),
+    (:text, Value.of("é"), Value.of("é")),
+  ]
+}
+
+const rungs: List<(Kind, Value, Value)> = ladder()
+const field_names: List<Text> = ["id", "x", "y", "z"]
+pub const table_names: List<Text> = ["things", "others"]
+
+// The few ids and values that one run uses, so that its writes and queries often meet. Both tables
+// use the same ids.
+pub data Palette { ids: List<Int>, values: List<Int> }
+
+pub fn random_palette(edit rng: Rng) -> Palette {
+  Palette { ids: random_values(edit rng, 6), values: random_values(edit rng, 5) }
+}
+
+// Returns neighbors, which are mostly of one kind, or else values from anywhere.
+fn random_values(edit rng: Rng, count: Size) -> List<Int> {
+  var all = List.filled_by(rungs.size, at => at)
+  if rng.below(2) == 0 { rng.shuffle(edit all) }
+  start = rng.below(all.size)
+  List.filled_by(count, at => all[(start + at) % all.size])
+}
+
+fn Palette.pick(self, edit rng: Rng, field: Int) -> Int {
+  choices = if field == 0 { @ids } else { @values }
+  choices[rng.below(choices.size)]
+}
+
+// Each row has a value for each of `field_names`, of which the first is its id.
 pub type Row = List<Int>
-pub type Table = Map<Int, Row>
+
+// The rows, by their table's position in `table_names` and their id.
+pub type Database = Map<(Int, Int), Row>
 
 pub type Sign = equal | below | at_most | above | at_least
 pub data Filter { field: Int, sign: Sign, operand: Int }
 
 pub data Question {
+  table: Int,
   filters: List<Filter>,
   // Each key is a field, and 1 for ascending or -1 for descending.
   order: List<(Int, Int)>,
@@ -25,14 +81,9 @@ pub data Question {
   is_count: Bool,
 }
 
-fn value(field: Int, number: Int) -> Value {
-  if field == 0 { return Value.of(number) }
-  [stale.null, Value.of(1), Value.of(2), Value.of(2.5), Value.of("a")][number]
-}
-
 fn passes(filter: Filter, number: Int) -> Bool {
-  is_numeric = filter.field == 0 or (1 <= number <= 3 and 1 <= filter.operand <= 3)
-  is_in_reach = is_numeric or (number == 4 and filter.operand == 4)
+  kind = rungs[number].0
+  is_in_reach = kind != :null and kind == rungs[filter.operand].0
   match filter.sign {
     :equal => number == filter.operand
     :below => is_in_reach and number < filter.operand
@@ -43,24 +94,26 @@ fn passes(filter: Filter, number: Int) -> Bool {
 }
 
 fn record(row: Row, fields: [Int]) -> Record {
-  var result = Record(row[0])
-  for field in fields { result.set(field_names[field], value(field, row[field])) }
+  var result = Record(rungs[row[0]].1)
+  for field in fields { result.set(field_names[field], rungs[row[field]].1) }
   result
 }
 
-pub fn Question.answer(self, table: Table) -> Answer {
-  rows = table.values().filter(row => @filters.all(filter => passes(filter, row[filter.field])))
+// A server may send fields that weren't asked for, and those are in `extra`.
+pub fn Question.answer(self, database: Database, extra: [Int] = []) -> Answer {
+  all = database.filter_map((key, row) => if key.0 == @table { row } else { none })
+  rows = all.filter(row => @filters.all(filter => passes(filter, row[filter.field])))
   if @is_count { return :count(rows.size) }
   sorted = rows.sorted_by(row => (@order.map(((field, sign)) => row[field] * sign), row[0]))
   page = sorted.first_items(@limit else sorted.size)
-  :rows(page.map(row => record(row, @fields + @order.map(key => key.0))))
+  :rows(page.map(row => record(row, @fields + @order.map(key => key.0) + extra)))
 }
 
 pub fn Question.query(self) -> Query {
-  var query = Query("things").using(@fields.map(field => field_names[field][..]))
+  var query = Query(table_names[@table]).using(@fields.map(field => field_names[field][..]))
   for filter in @filters {
     name = field_names[filter.field]
-    operand = value(filter.field, filter.operand)
+    operand = rungs[filter.operand].2
     query = match filter.sign {
       :equal => query.equal(name, operand)
       :below => query.below(name, operand)
@@ -79,12 +132,15 @@ pub fn Question.query(self) -> Query {
   if @is_count { query.count() } else { query }
 }
 
-pub fn random_question(edit rng: Rng) -> Question {
+// One table is the busier, so that runs still reach what takes many writes to the same rows.
+pub fn random_table(edit rng: Rng) -> Int { Int(rng.below(4) == 0) }
+
+pub fn random_question(edit rng: Rng, palette: Palette) -> Question {
   Question {
-    filters: List.filled_by(rng.below(3), _ => Filter {
-      field: rng.below(4),
-      sign: Sign.all[rng.below(5)],
-      operand: rng.below(value_count),
+    table: random_table(edit rng),
+    filters: List.filled_by(rng.below(3), _ => {
+      field = rng.below(4)
+      Filter { field, sign: Sign.all[rng.below(5)], operand: palette.pick(edit rng, field) }
     }),
     order: List.filled_by(rng.below(3), _ => (rng.below(4), rng.below(2) * 2 - 1)),
     fields: List.filled_by(rng.below(3), _ => rng.below(4)),
@@ -95,6 +151,7 @@ pub fn random_question(edit rng: Rng) -> Question {
 
 // What really happened to a row, and a true but perhaps partial account of it.
 pub data Event {
+  table: Int,
   id: Int,
   before: Row?,
   after: Row?,
@@ -105,12 +162,17 @@ pub data Event {
   is_told_in_full: Bool = false,
 }
 
-pub fn Event.happen(self, edit table: Table) {
-  if @after is some(row) { table[@id] = row } else { table.swap_remove(@id) }
+pub fn Event.happen(self, edit database: Database) {
+  if @after is some(row) {
+    database[(@table, @id)] = row
+  } else {
+    database.swap_remove((@table, @id))
+  }
 }
 
 // Whether the write itself shows that the row failed the question on both sides.
 pub fn Event.is_known_outside(self, question: Question) -> Bool {
+  if question.table != @table { return true }
   is_shown_outside(question, @id, @before, @told_before)
     and is_shown_outside(question, @id, @after, @told_after)
 }
@@ -123,12 +185,13 @@ fn is_shown_outside(question: Question, id: Int, row: Row?, told: List<Int>?) ->
   })
 }
 
-pub fn random_event(edit rng: Rng, table: Table) -> Event {
-  id = rng.below(id_count)
-  before: Row? = table.get(id)
-  var row: Row = before else [id, 1, 2, 3]
+pub fn random_event(edit rng: Rng, palette: Palette, table: Int, database: Database) -> Event {
+  name = table_names[table]
+  id = palette.pick(edit rng, 0)
+  before: Row? = database.get((table, id))
+  var row: Row = before else [id, palette.values[1], palette.values[2], palette.values[3]]
   for field in 1..4 {
-    if rng.below(5) < 2 { row[field] = rng.below(value_count) }
+    if rng.below(5) < 2 { row[field] = palette.pick(edit rng, field) }
   }
 
   after: Row? = if rng.below(6) == 0 { none } else { row }
@@ -136,10 +199,11 @@ pub fn random_event(edit rng: Rng, table: Table) -> Event {
   told_before = [1, 2, 3].filter(_ => is_told_in_full or rng.below(2) == 0)
   told_after = [1, 2, 3].filter(_ => is_told_in_full or rng.below(2) == 0)
   vague = Event {
+    table,
     id,
     before,
     after,
-    write: Write.unknown("things", id),
+    write: Write.unknown(name, rungs[id].1),
     told_before: [],
     told_after: [],
   }
@@ -149,26 +213,26 @@ pub fn random_event(edit rng: Rng, table: Table) -> Event {
     (none, none) => return vague
     (_, some(new)) if rng.below(10) == 0 => Event {
       ..vague,
-      write: Write.upsert("things", record(new, told_after)),
+      write: Write.upsert(name, record(new, told_after)),
       told_after,
     }
     (none, some(new)) => Event {
       ..vague,
-      write: Write.insert("things", record(new, told_after)),
+      write: Write.insert(name, record(new, told_after)),
       told_before: none,
       told_after,
       is_told_in_full,
     }
     (some(was), none) => Event {
       ..vague,
-      write: Write.delete("things", record(was, told_before)),
+      write: Write.delete(name, record(was, told_before)),
       told_before,
       told_after: none,
       is_told_in_full,
     }
     (some(was), some(new)) => Event {
       ..vague,
-      write: Write.update("things", record(was, told_before), record(new, told_after)),
+      write: Write.update(name, record(was, told_before), record(new, told_after)),
       told_before,
       told_after,
       is_told_in_full,
