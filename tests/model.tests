@@ -1,7 +1,7 @@
 // Runs an app against the plain database, with writes and several fetches interleaved at random.
 
 import random { Rng }
-import stale { Answer, Cache, Fetch, Notice, Outcome, PendingWrite }
+import stale { Answer, Cache, Fetch, FetchEnded, Notice, Outcome, PendingWrite }
 import ./server {
   Database, Event, Palette, Question, random_event, random_palette, random_question, random_table,
   table_names,
@@ -15,6 +15,18 @@ data Request {
   // The reply as it's sent, which may have more fields.
   padded_reply: Answer? = none,
   missed_only_outside: Bool = true,
+  missed_only_full_writes: Bool = true,
+  missed_bulk_write: Bool = false,
+  // The unfinished writes that its reply is held for. It's empty until the reply arrives.
+  awaited: List<PendingWrite> = [],
+}
+
+// Whether the reply may end this way, given the writes that were reported since its fetch started.
+fn Request.allows(self, outcome: Outcome) -> Bool {
+  if @missed_bulk_write { return outcome == :discarded }
+  if @missed_only_outside { return outcome == :kept }
+  is_whole_list = not @question.is_count and @question.limit is none
+  outcome != :discarded or not (is_whole_list and @missed_only_full_writes)
 }
 
 // One of the app's own writes. It has an event once the server has made it.
@@ -30,7 +42,7 @@ type App {
   served: Database = Map(),
   sent: List<Sent> = [],
   requests: List<Request> = [],
-  held: Int = 0,
+  ended: List<Fetch> = [],
   // How often each thing happened, to show that the runs reach them all.
   seen: Map<Text, Int> = Map(),
 }
@@ -57,10 +69,10 @@ fn App.step(edit self) {
       @requests.push(Request { question, fetch: @cache.start_fetch(question.query()) })
     }
     5..=7 => @advance_write()
+    8 if @rng.below(4) == 0 => @finish_again()
     else => @advance_request()
   }
 
-  if @sent.is_empty() { expect @held == 0 }
   for question in @questions {
     if @cache.get(question.query()) is some(answer) { expect answer == question.answer(@reported) }
   }
@@ -84,11 +96,28 @@ fn App.advance_write(edit self) {
     return
   }
 
-  for notice in @cache.finish_write(sent.pending) {
-    if notice.outcome != :discarded { expect @cache.get(notice.query) is not none }
-    @held -= 1
-    @seen.increment("held reply {notice.outcome}")
+  due = @requests.filter(request => request.awaited == [sent.pending])
+  @requests.retain(request => request.awaited != [sent.pending])
+  for edit request in @requests { request.awaited.retain(write => write != sent.pending) }
+
+  earlier = copy @cache
+  notices = @cache.finish_write(sent.pending)
+  expect notices.size == due.size and @cache.finish_write(sent.pending) == []
+  for question in @questions {
+    query = question.query()
+    outcomes = notices.filter(notice => notice.query == query).map(notice => notice.outcome)
+    replies = due.filter(request => request.question == question)
+    expect outcomes.size == replies.size
+    expect replies.all(request => outcomes.any(outcome => request.allows(outcome)))
+    if outcomes.all(outcome => outcome == :discarded) {
+      expect @cache.get(query) == earlier.get(query)
+    } else {
+      expect @cache.get(query) is not none
+    }
   }
+
+  for request in due { @ended.push(request.fetch) }
+  for notice in notices { @seen.increment("held reply {notice.outcome}") }
 }
 
 fn App.report(edit self, event: Event) {
@@ -117,7 +146,9 @@ fn App.report(edit self, event: Event) {
 
   expect notices.size == expected.size and expected.all(notice => notices.has(notice))
   for edit request in @requests {
-    if not event.is_known_outside(request.question) { request.missed_only_outside = false }
+    if event.is_known_outside(request.question) { continue }
+    request.missed_only_outside = false
+    if not event.is_told_in_full { request.missed_only_full_writes = false }
   }
 }
 
@@ -146,25 +177,29 @@ fn App.write_in_bulk(edit self, only: Int?) {
 
   expect notices.size == expected.size and expected.all(notice => notices.has(notice))
   for edit request in @requests {
-    if only is none or only == request.question.table { request.missed_only_outside = false }
+    if only is none or only == request.question.table { request.missed_bulk_write = true }
+  }
+}
+
+// A second reply to a fetch is refused, whether the first is still held or the fetch has ended.
+fn App.finish_again(edit self) {
+  held = @requests.filter(request => not request.awaited.is_empty()).map(request => request.fetch)
+  for fetch in held + @ended.last_items(2) {
+    expect @cache.finish_fetch(fetch, :rows([])) fails FetchEnded {}
   }
 }
 
 fn App.advance_request(edit self) {
   if @requests.is_empty() { return }
   request = @requests.remove(@rng.below(@requests.size))
-  query = request.question.query()
   if @rng.below(20) == 0 {
     @cache.cancel_fetch(request.fetch)
-    @cache.forget(query)
+    @cache.forget(request.question.query())
+    @ended.push(request.fetch)
+  } else if not request.awaited.is_empty() {
+    @requests.push(request)
   } else if request.reply is some(reply) {
-    outcome = @cache.finish_fetch(request.fetch, request.padded_reply else reply)
-    expect (outcome == :held) == @sent.any(sent => sent.table == request.question.table)
-    if outcome == :held { @held += 1 }
-    if request.missed_only_outside { expect outcome is :kept | :held }
-    if outcome == :kept { expect @cache.get(query) == reply }
-    if outcome == :patched { expect @cache.get(query) is some(answer) and answer != reply }
-    @seen.increment("reply {outcome}")
+    @deliver(request, reply)
   } else {
     extra = [1, 2, 3].filter(_ => @rng.below(4) == 0)
     @requests.push(Request {
@@ -173,6 +208,29 @@ fn App.advance_request(edit self) {
       padded_reply: request.question.answer(@served, extra),
     })
   }
+}
+
+fn App.deliver(edit self, request: Request, reply: Answer) {
+  query = request.question.query()
+  earlier = copy @cache
+  awaited = @sent.filter(sent => sent.table == request.question.table).map(sent => sent.pending)
+  arrival = @cache.finish_fetch(request.fetch, request.padded_reply else reply)
+  expect (arrival == :held) == not awaited.is_empty()
+  match arrival {
+    :kept => expect request.allows(:kept) and @cache.get(query) == reply
+    :patched =>
+      expect request.allows(:patched) and @cache.get(query) is some(answer) and answer != reply
+    :discarded => expect request.allows(:discarded) and @cache.get(query) == earlier.get(query)
+    :held => expect @cache.get(query) == earlier.get(query)
+  }
+
+  if arrival == :held {
+    @requests.push(Request { ..request, awaited })
+  } else {
+    @ended.push(request.fetch)
+  }
+
+  @seen.increment("reply {arrival}")
 }
 
 test "whatever is fresh is what the database returns" (seed: u64) {
