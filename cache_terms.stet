@@ -1,0 +1,81 @@
+// The terms in which claims describe a cache. None of this is ever run.
+
+part of cache
+
+// Whether the query's result, if it has one, is what it returns from the table.
+pub spec fn Cache.is_right(self, query: Query, table: Table) -> Bool {
+  if @get(query) is some(answer) { is_answer(query, table, answer) }
+}
+
+// Whether a fetch is ready for a reply that was read from `seen`, when the table has become `now`.
+pub spec fn Cache.is_ready(self, fetch: Fetch, seen: Table, now: Table) -> Bool {
+  @flights.get(fetch) is some(flight) and flight.missed.leads(fetch.query, seen, now)
+}
+
+pub spec fn Cache.is_under_way(self, fetch: Fetch) -> Bool { @flights.has(fetch) }
+
+pub spec fn Cache.is_pending(self, write: PendingWrite) -> Bool { @pending.has(write) }
+
+pub spec fn Cache.has_nothing_pending(self, table: Str) -> Bool {
+  every write: PendingWrite {
+    if @pending.has(write) { write.table != table }
+  }
+}
+
+pub spec fn Cache.held_reply(self, fetch: Fetch) -> Answer? { @flights.get(fetch)?.held?.answer }
+
+// Whether a fetch's reply is held, and will be for as long as this write is unfinished.
+pub spec fn Cache.waits_for(self, fetch: Fetch, write: PendingWrite) -> Bool {
+  @flights.get(fetch)?.held is some(held) and held.awaited.has(write) and @pending.has(write)
+}
+
+pub spec fn Cache.waits_only_for(self, fetch: Fetch, write: PendingWrite) -> Bool {
+  @waits_for(fetch, write)
+    and every other: PendingWrite { other == write or not @waits_for(fetch, other) }
+}
+
+// Whether a held reply was read from a table from which it can catch up with `now`.
+pub spec fn Cache.holds_good_reply(self, fetch: Fetch, now: Table) -> Bool {
+  @held_reply(fetch) is some(reply) and any seen: Table {
+    @is_ready(fetch, seen, now) and is_answer(fetch.query, seen, reply)
+  }
+}
+
+pub spec fn Cache.has_missed_nothing(self, fetch: Fetch) -> Bool {
+  @flights.get(fetch) is some(flight) and flight.missed.is_empty()
+}
+
+// Whether enough is known of the writes that a fetch has missed for its reply to catch up.
+pub spec fn Cache.knows_what_was_missed(self, fetch: Fetch) -> Bool {
+  @flights.get(fetch) is some(flight) and flight.missed.is_known(fetch.query)
+}
+
+// Whether a fetch has missed writes that nobody could describe, so that no reply to it can be used.
+pub spec fn Cache.is_spoiled(self, fetch: Fetch) -> Bool {
+  @flights.get(fetch) is some(flight) and flight.missed.has_gap
+}
+
+// Whether a query's result is gone, with a notice if it had one, and its fetches are spoiled.
+pub spec fn Cache.has_discarded(self, query: Query, earlier: Cache, notices: [Notice]) -> Bool {
+  @get(query) is none
+    and notices.has(Notice { query, outcome: :discarded }) == (earlier.get(query) is not none)
+    and every fetch: Fetch {
+      if fetch.query == query { @is_spoiled(fetch) == earlier.is_under_way(fetch) }
+    }
+}
+
+// Whether a query's result and its fetches are as they were, and it has no notice.
+pub spec fn Cache.has_spared(self, query: Query, earlier: Cache, notices: [Notice]) -> Bool {
+  identical(@get(query), earlier.get(query))
+    and notices.all(notice => notice.query != query)
+    and every fetch: Fetch {
+      if fetch.query == query { identical(@flights.get(fetch), earlier.flights.get(fetch)) }
+    }
+}
+
+// Whether every fetch but one is as it was.
+pub spec fn Cache.keeps_fetches(self, earlier: Cache, apart_from: Fetch) -> Bool {
+  every fetch: Fetch {
+    fetch == apart_from or identical(@flights.get(fetch), earlier.flights.get(fetch))
+  }
+}
