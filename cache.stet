@@ -52,6 +52,16 @@ pub type Cache {
     }
   }
 
+  // Starting a fetch or a write, or canceling a fetch, never costs a refetch.
+  claim every pub method except [
+    finish_fetch,
+    finish_write,
+    report,
+    forget,
+    discard_table,
+    discard_all,
+  ] { identical(@results, old @results) }
+
 // Stands for one request to the server. Every cache numbers its tickets from 0, so this holds the
 // query too, and a reply that reaches the wrong cache can't become some other query's result.
 pub type Fetch { internal ticket: Int, internal query: Query }
@@ -95,7 +105,13 @@ pub fn Cache.new() -> Cache { Cache {} }
 pub fn Cache.get(self, query: Query) -> read Answer? { @results.get(query) }
 
 // Drops a result that the app no longer needs.
-pub fn Cache.forget(edit self, query: Query) { @results.swap_remove(query) }
+pub fn Cache.forget(edit self, query: Query) {
+  claim every each: Query {
+    identical(@get(each), if each == query { none } else { (old self).get(each) })
+  }
+
+  @results.swap_remove(query)
+}
 
 // Call this before sending the request, so that no write slips by in between. End every fetch with
 // `finish_fetch` or `cancel_fetch`, since it collects writes until then.
@@ -246,6 +262,12 @@ pub fn Cache.report(edit self, write: Write) -> ignorable List<Notice> {
     })
   }
 
+  // Nor is there a notice of a result that wasn't there, or with the wrong outcome.
+  claim every notice in result {
+    (old self).get(notice.query) is not none
+      and notice.outcome == if @get(notice.query) is none { :discarded } else { :patched }
+  }
+
   claim every fetch: Fetch, seen: Table, before: Table, after: Table {
     if (old self).is_ready(fetch, seen, before) and is_step(fetch.query, write, before, after) {
       @is_ready(fetch, seen, after) and @is_ready(fetch, after, after)
@@ -299,8 +321,16 @@ fn apply_to_results(edit results: Map<Query, Answer>, write: Write) -> List<Noti
     )
   }
 
+  claim every notice in result {
+    notice.outcome == outcome_in(result, notice.query) and notice.outcome != :kept
+  }
+
   var notices = List<Notice>()
   for query, edit answer in results {
+    invariant every notice in notices {
+      notice.outcome == outcome_in(notices, notice.query) and notice.outcome != :kept
+    }
+
     invariant every each: Query {
       if _rest.has(each) {
         identical(results.get(each), (old results).get(each)) and outcome_in(notices, each) == :kept
