@@ -21,6 +21,9 @@
 4. A slow reply never brings back old data, and no write is counted twice.
 5. I'm told of every remembered result that a write patched or discarded.
 6. A reply never becomes the result of a query that it wasn't fetched for.
+7. A write that says enough patches my result, and doesn't cost me a refetch.
+8. Nothing that was fetched before I discarded a table is fresh afterward.
+9. A held reply is let go as soon as the writes that it waits for have finished.
 
 ## Other rules
 - Two queries share a result only if they have the same conditions and fields, in the same order,
@@ -30,6 +33,8 @@
 - A write that touches a result and contradicts it, such as an insert of a matching row that it
   already lists, discards it.
 - A reply that's refused ends its fetch. Neither it nor a discarded one disturbs a fresh result.
+- A notice from `finish_write` is about a reply, so it can say :discarded while the query still has
+  a fresh result.
 - `forget` doesn't cancel a query's fetches, so a later reply is remembered again.
 - A held reply waits only for its table's writes that were started before it came. A write that's
   never finished holds that table's replies for good.
