@@ -46,8 +46,6 @@ internal fn Answer.apply(edit self, query: Query, change: Change) -> Outcome {
         and (old self).can_follow(query, change, after.get(change.after.id)) {
       result != :discarded
     }
-  } by {
-    meaning.count_without(query, before, change.after.id)
   }
 
   match edit self {

@@ -162,7 +162,6 @@ proof fn patch_is_found(rows: [Record], query: Query, change: Change, before: Ta
         and after.get(change.after.id) is some(real)
         and is_in(query, real) {
       prove row.get(record.id_field) == change.after.id
-      prove meaning.sort_alike(query.order, row, real)
       meaning.only_keys_matter(query.order, row, real, rows[rows.size - 1])
     }
   }

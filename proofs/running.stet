@@ -113,6 +113,7 @@ proof fn due_replies_are_good(
       app.cache.holds_good_reply(fetch, now)
     }
   } by {
+    // The write that outlasts the reply's reports can only be this one, so they've all been made.
     reading_is_ready(app, start, at, query, truth)
   }
 }
