@@ -155,6 +155,7 @@ pub fn Cache.finish_fetch(edit self, fetch: Fetch, reply: Answer) -> Arrival
       and (result == :held) == (@held_reply(fetch) is not none)
   }
 
+  claim if succeeds and result is :kept | :patched { @get(query) is not none }
   claim if fails or result is :held | :discarded { identical(@get(query), (old self).get(query)) }
   claim if succeeds and @held_reply(fetch) is some(held) {
     identical(@flights[fetch].missed, (old @flights)[fetch].missed) and every seen: Table {
