@@ -182,3 +182,14 @@ test "after discard_all, an earlier fetch can't pass for a new one of the same q
   expect cache.finish_fetch(earlier, :count(7)) == :discarded and cache.get(count) is none
   expect cache.finish_fetch(later, :count(3)) == :kept and cache.get(count) == :count(3)
 }
+
+test "a field that the server may have changed stays unknown when another is excepted later" {
+  var cache = Cache()
+  recent = Query("tasks").using(["title"]).descending("edited")
+  cache.load(recent, :rows([row(2, "Dry").having("edited", 2), row(1, "Wash").having("edited", 1)]))
+
+  // An app's helper excepts the time of the edit from every write, and its caller adds the slug.
+  saved = Write.update("tasks", Record(1), row(1, "Rinse")).rest_unchanged(["edited"])
+  cache.report(saved.rest_unchanged(["slug"]))
+  expect cache.get(recent) is none
+}
