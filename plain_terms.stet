@@ -4,7 +4,7 @@
 
 part of proved
 
-import ./meaning { comes_before, is_in, is_part_of, is_true_of }
+import ./meaning { comes_before, is_in, is_part_of, is_true_of, says_unchanged }
 import ./record { Record }
 import ./value { null }
 
@@ -129,4 +129,13 @@ pub proof fn the_rest_is_unchanged(write: Write, except: [Str], before: Record, 
         or write.after.get(field) is not none
         or before.value(field) == after.value(field)
     })
+}
+
+// However many times a write is told that the rest is unchanged, a field that any of those calls
+// excepted is never taken to have kept its value.
+pub proof fn an_exception_is_never_lost(write: Write, except: [Str], field: Text) {
+  claim says_unchanged(write.rest_unchanged(except), field)
+    == (not except.has(field)
+      and write.after.get(field) is none
+      and (write.also_changed is none or says_unchanged(write, field)))
 }
