@@ -44,10 +44,10 @@ pub fn Write.unknown(table: Str, id: any ToValue) -> Write {
 }
 
 // Says that the fields which `after` leaves out kept their values. List in `except` any that the
-// server may have changed by itself, such as the time of the last edit.
+// server may have changed by itself, such as the time of the last edit. A second call adds to them.
 pub fn Write.rest_unchanged(take self, except: [Str] = []) -> Write {
   var write = self
-  write.also_changed = except.map(field => copy field)
+  write.also_changed = (write.also_changed else []) + except.map(field => copy field)
   write
 }
 
