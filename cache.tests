@@ -193,3 +193,14 @@ test "a field that the server may have changed stays unknown when another is exc
   cache.report(saved.rest_unchanged(["slug"]))
   expect cache.get(recent) is none
 }
+
+test "a long queue of writes drains quickly while replies are held" {
+  var cache = Cache()
+  queue = List.filled_by(10_000, _ => cache.start_write("tasks"))
+  for list in 0..100 {
+    expect cache.finish_fetch(cache.start_fetch(tasks("{list}")), :rows([])) == :held
+  }
+
+  for sent in queue[..queue.size - 1] { expect cache.finish_write(sent) == [] }
+  expect cache.finish_write(queue[queue.size - 1]).size == 100
+}
