@@ -6,6 +6,7 @@ import ./answer { Answer, Outcome }
 import ./change { change_for }
 import ./meaning { Table, is_answer, is_known_outside, is_step, says_enough, says_enough_for_reply }
 import ./missed { Missed }
+import ./pending { Pending, PendingWrite }
 import ./query { Query }
 import ./reply { BadReply, accept }
 import ./write { Write }
@@ -14,17 +15,24 @@ import ./write { Write }
 pub type Cache {
   results: Map<Query, Answer> = Map(),
   flights: Map<Fetch, Flight> = Map(),
-  // The writes that have been sent and not yet finished.
-  pending: Set<PendingWrite> = Set(),
+  pending: Pending = Pending(),
   internal readonly next_ticket: Int = 0,
 }
   claim every fetch: Fetch {
     if @flights.has(fetch) { fetch.ticket < @next_ticket }
   }
 
+  claim every write: PendingWrite {
+    if @pending.has(write) { write.ticket < @next_ticket }
+  }
+
+  claim every fetch: Fetch {
+    if @flights.get(fetch)?.held is some(held) { held.came_at <= @next_ticket }
+  }
+
   // A reply is only held while a write that it waits for is unfinished.
   claim every fetch: Fetch {
-    if @flights.get(fetch) is some(flight) { not flight.is_due(@pending) }
+    if @flights.get(fetch) is some(flight) { not flight.is_due(fetch, @pending) }
   }
 
   // No other call starts or finishes a write.
@@ -68,20 +76,16 @@ pub type Fetch { internal ticket: Int, internal query: Query }
 
 Fetch is Equal
 
-// Stands for a write that the server may have made, but that hasn't been reported yet.
-pub type PendingWrite { internal ticket: Int, internal table: Text }
-
-PendingWrite is Equal
-
 type Flight { missed: Missed, held: Held? = none }
 
 // A reply that has come, and may show writes that haven't been reported. If it were remembered now,
-// they would be applied to it a second time when they are.
-type Held { answer: Answer, awaited: List<PendingWrite> }
+// they would be applied to it a second time when they are. It waits for the writes to its table
+// whose tickets are below `came_at`.
+type Held { answer: Answer, came_at: Int }
 
 // Whether a reply is held, and all the writes that it waits for have finished.
-fn Flight.is_due(self, pending: Set<PendingWrite>) -> Bool {
-  @held is some(held) and not held.awaited.any(write => pending.has(write))
+fn Flight.is_due(self, fetch: Fetch, pending: Pending) -> Bool {
+  @held is some(held) and not pending.has_before(fetch.query.table, held.came_at)
 }
 
 // What became of a reply. One that's :held is settled by a later `finish_write`.
@@ -179,9 +183,8 @@ pub fn Cache.finish_fetch(edit self, fetch: Fetch, reply: Answer) -> Arrival
   if @flights.get(fetch)?.held is not none { fail FetchEnded {} }
   flight = @flights.swap_remove(fetch) else fail FetchEnded {}
   answer = accept(fetch.query, reply)
-  awaited = @pending.keys().filter(write => write.table == fetch.query.table)
-  if not awaited.is_empty() {
-    @flights[fetch] = Flight { ..flight, held: Held { answer, awaited } }
+  if @pending.has_before(fetch.query.table, @next_ticket) {
+    @flights[fetch] = Flight { ..flight, held: Held { answer, came_at: @next_ticket } }
     return :held
   }
 
@@ -458,8 +461,13 @@ pub fn Cache.finish_write(edit self, write: PendingWrite) -> ignorable List<Noti
         and result.any(notice => notice.query == query and notice.outcome != :discarded))
   }
 
-  @pending.swap_remove(write)
-  due = @flights.filter_map((fetch, flight) => if flight.is_due(@pending) { fetch } else { none })
+  @pending.remove(write)
+  due = @flights.filter_map((fetch, flight) => if flight.is_due(fetch, @pending) {
+    fetch
+  } else {
+    none
+  })
+
   settle_held(edit @results, edit @flights, due)
 }
 

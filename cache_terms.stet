@@ -26,7 +26,10 @@ pub spec fn Cache.held_reply(self, fetch: Fetch) -> Answer? { @flights.get(fetch
 
 // Whether a fetch's reply is held, and will be for as long as this write is unfinished.
 pub spec fn Cache.waits_for(self, fetch: Fetch, write: PendingWrite) -> Bool {
-  @flights.get(fetch)?.held is some(held) and held.awaited.has(write) and @pending.has(write)
+  @flights.get(fetch)?.held is some(held)
+    and @pending.has(write)
+    and write.table == fetch.query.table
+    and write.ticket < held.came_at
 }
 
 pub spec fn Cache.waits_only_for(self, fetch: Fetch, write: PendingWrite) -> Bool {

@@ -3,8 +3,9 @@
 part plain_terms, proofs/running
 
 import ./answer { Answer }
-import ./cache { Arrival, Cache, Fetch, Notice, PendingWrite }
+import ./cache { Arrival, Cache, Fetch, Notice }
 import ./meaning { Table, is_answer, is_known_outside, is_step, says_enough_for_reply }
+import ./pending { PendingWrite }
 import ./query { Condition, Query }
 import ./value { Value }
 import ./write { Write }

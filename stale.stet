@@ -6,6 +6,7 @@ pub module
 
 import ./answer
 import ./cache
+import ./pending
 import ./query
 import ./record
 import ./reply
@@ -29,7 +30,7 @@ pub type Answer = answer.Answer
 // Remembering results.
 pub type Cache = cache.Cache
 pub type Fetch = cache.Fetch
-pub type PendingWrite = cache.PendingWrite
+pub type PendingWrite = pending.PendingWrite
 pub type Notice = cache.Notice
 pub type Outcome = answer.Outcome
 pub type Arrival = cache.Arrival
