@@ -92,6 +92,14 @@ test "a full page ignores what happens beyond its end" {
   expect after_write(open_tasks().first(0), :rows([]), Write.unknown("tasks", 1)) == :rows([])
 }
 
+test "a plain edit patches a page that's chosen and sorted by id" {
+  page = Query("tasks").below("id", 9).descending("id").using(["title", "due"]).first(1)
+  one_row: Answer = :rows([row(2, "Dry", 20)])
+  expect after_write(page, one_row, setting(Record(1).having("title", "Rinse"))) == one_row
+  expect after_write(page, one_row, setting(Record(2).having("title", "Fold")))
+    == :rows([row(2, "Fold", 20)])
+}
+
 test "a full page is discarded if a record that it doesn't hold may belong on it" {
   expect page_after(Write.delete("tasks", Record(1))) is none
   expect page_after(setting(Record(1).having("due", 21))) is none

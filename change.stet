@@ -2,7 +2,7 @@
 
 import ./meaning {
   Table, is_in, is_known_outside, is_part_of, is_true_of, looks_same, is_plain_edit, tells_end,
-  tells_start, says_unchanged,
+  tells_start, leaves_alone,
 }
 import ./query { Condition, Query }
 import ./record { Record, id_field }
@@ -90,7 +90,7 @@ pub fn change_for(query: Query, write: Write) -> Change? {
     (if tells_end(query, write) { change.has_known_end(query) })
       and (if tells_start(query, write) { change.has_known_start() })
       and (if is_plain_edit(query, write) { change.is_known_edit() })
-      and every field in change.changed { not says_unchanged(write, field) }
+      and every field in change.changed { not leaves_alone(write, field) }
   }
 
   if query.table != write.table { return none }

@@ -96,6 +96,11 @@ pub spec fn says_unchanged(write: Write, field: Text) -> Bool {
   write.also_changed is some(changed) and not changed.has(field) and write.after.get(field) is none
 }
 
+// A write always gives its record's id, and never changes it.
+pub spec fn leaves_alone(write: Write, field: Text) -> Bool {
+  field == id_field or says_unchanged(write, field)
+}
+
 spec fn gives_after(write: Write, field: Text) -> Bool {
   write.after.get(field) is not none
     or (write.existed == true
@@ -123,7 +128,7 @@ pub spec fn tells_end(query: Query, write: Write) -> Bool {
 pub spec fn is_plain_edit(query: Query, write: Write) -> Bool {
   write.existed == true
     and write.exists == true
-    and (every each in query.conditions { says_unchanged(write, each.field) })
+    and (every each in query.conditions { leaves_alone(write, each.field) })
     and every field in query.fields { says_unchanged(write, field) or gives_after(write, field) }
 }
 
@@ -137,7 +142,7 @@ pub spec fn says_enough(query: Query, answer: Answer, write: Write, now: Record?
     :rows(page) => not drops_off(query, page, write.after.id, now)
       and (tells_end(query, write)
         or (is_plain_edit(query, write)
-          and every key in query.order { says_unchanged(write, key.field) }))
+          and every key in query.order { leaves_alone(write, key.field) }))
   }
 }
 
