@@ -146,6 +146,11 @@ pub fn Cache.finish_fetch(edit self, fetch: Fetch, reply: Answer) -> Arrival
     }
   }
 
+  // An app can show a :kept reply as it came, since the result is what the server read.
+  claim every seen: Table {
+    if succeeds and result == :kept and is_answer(query, seen, reply) { @is_right(query, seen) }
+  }
+
   // A reply waits for exactly the writes to its table that are unfinished, and is held if there are
   // any. Until then it changes no result.
   claim if succeeds {
@@ -204,6 +209,7 @@ fn settle(
   claim if missed.is_empty() { result == :kept }
   claim if missed.has_gap { result == :discarded }
   claim if result != :discarded { results.has(query) }
+  claim if result == :kept { identical(results.get(query), some(old reply)) }
   claim every other: Query {
     (other == query and result != :discarded)
       or identical(results.get(other), (old results).get(other))
@@ -436,7 +442,10 @@ pub fn Cache.finish_write(edit self, write: PendingWrite) -> ignorable List<Noti
     }
   }
 
-  // So is one that knows enough of what it missed.
+  // There are just as many notices as replies, even if several are for one query.
+  claim result.size == old @flights.size - @flights.size
+
+  // A reply that knows enough of what it missed is remembered too.
   claim every fetch: Fetch, now: Table {
     if (old self).waits_only_for(fetch, write)
         and (old self).holds_good_reply(fetch, now)
@@ -481,6 +490,7 @@ fn settle_held(
   }
 
   claim have_settled(due, old flights, old results, results, result)
+  claim result.size == old flights.size - flights.size
 
   var notices = List<Notice>()
   for at, fetch in due {
@@ -489,6 +499,7 @@ fn settle_held(
     }
 
     invariant have_settled(due[..at], old flights, old results, results, notices)
+    invariant notices.size == old flights.size - flights.size
 
     Flight { missed, held } = flights.swap_remove(fetch) else panic("the fetch was just read")
     Held { answer, .. } = take held else panic("only a held reply is due")

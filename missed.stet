@@ -74,6 +74,7 @@ pub fn Missed.add_gap(edit self) { @has_gap = true }
 pub fn Missed.catch_up(self, query: Query, edit reply: Answer) -> Outcome {
   claim if @is_empty() { result == :kept }
   claim if @has_gap { result == :discarded }
+  claim if result == :kept { identical(reply, old reply) }
   claim every seen: Table, now: Table {
     if @leads(query, seen, now) and is_answer(query, seen, old reply) {
       if result == :discarded { not @is_known(query) } else { is_answer(query, now, reply) }
@@ -87,6 +88,7 @@ pub fn Missed.catch_up(self, query: Query, edit reply: Answer) -> Outcome {
   var outcome = Outcome.kept
   for at in 0..@changes.size {
     invariant outcome != :discarded and @has_caught_up(query, old reply, at, reply)
+    invariant if outcome == :kept { identical(reply, old reply) }
 
     match reply.apply(query, @changes.value_at(at)) {
       :kept => {}
