@@ -405,8 +405,9 @@ pub fn Cache.start_write(edit self, table: Str) -> PendingWrite {
   write
 }
 
-// Call this once the write has been reported, or has failed. It returns a notice for each reply
-// that no longer has to be held. A reply doesn't wait for writes that were started after it came.
+// Call this once the write has been reported, or is known not to have been made. If you can't tell,
+// call `discard_table` first. It returns a notice for each reply that no longer has to be held. A
+// reply doesn't wait for writes that were started after it came.
 pub fn Cache.finish_write(edit self, write: PendingWrite) -> ignorable List<Notice> {
   claim every other: PendingWrite {
     @is_pending(other) == (other != write and (old self).is_pending(other))
