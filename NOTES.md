@@ -12,7 +12,17 @@
 - **Should a cache know every Fetch that isn't its own?** Two new caches that get the same calls are
   equal, so each takes the other's Fetch for the same query, or PendingWrite for the same table. A
   random number in each would stop that, but every app would then have to grant the package
-  `Random`. It still uses no port, and README.md says to call `discard_all` and keep the cache.
+  `Random`. It still uses no port, and README.md says to call `discard_all` and keep the cache. An
+  app that makes a new cache at sign-in instead is likely to repeat its first calls. Then the last
+  user's late reply is fresh for the next user, whose own is refused, and a late `finish_write` can
+  get a write counted twice. The other cure is an id that the app has to pass to `Cache()`.
+- **Should `discard_all` give up on unfinished writes?** It doesn't, so one whose PendingWrite is
+  lost keeps its table from ever being remembered again. Giving up could count that write twice, if
+  it's reported later. Or the compiler could insist that each is finished, but then an app couldn't
+  copy a PendingWrite, or hold one across a wait in a web page.
+- **Does a long list have to catch up with a bulk import?** A reply searches its rows once for each
+  record that it missed, so 100,000 rows that missed 10,000 inserts take 3 s, in one call. An index
+  by id would help, at a cost in memory for every list. For now, call `discard_table` for an import.
 
 ## Rules that must always hold
 1. A fresh result is what my query would return after all the writes that I've reported.
@@ -30,13 +40,12 @@
   and the same sort keys and limit.
 - A reply's rows have to give every field that the query uses or sorts by. Other fields are dropped.
 - A list at its limit is discarded when a row leaves it or moves past its end.
-- A write that touches a result and contradicts it, such as an insert of a matching row that it
-  already lists, discards it.
+- Writes are trusted, and a wrong `before` value can go unnoticed. Only some that contradict a result
+  discard it, such as an insert of a matching row that it already lists.
 - A reply that's refused ends its fetch. Neither it nor a discarded one disturbs a fresh result.
 - A notice from `finish_write` is about a reply, so it can say :discarded while the query still has
   a fresh result.
 - `forget` doesn't cancel a query's fetches, so a later reply is remembered again.
-- A held reply waits only for its table's writes that were started before it came. A write that's
-  never finished holds that table's replies for good.
+- A held reply waits only for its table's writes that were started before it came.
 - Nothing is evicted: a result stays until it's discarded or forgotten.
 - 2 equals 2.0 but not "2". Every NaN is the same value, which is above infinity.
