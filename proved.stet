@@ -42,7 +42,6 @@ pub fn fetch_among_writes(
   for at in 0..arrival {
     invariant cache.is_right(query, tables[at])
     invariant every moment in 0..=at { cache.is_ready(fetch, tables[moment], tables[at]) }
-    invariant cache.held_reply(fetch) is none
     invariant if ends_fresh {
       cache.knows_what_was_missed(fetch) and cache.has_nothing_pending(query.table)
     }
@@ -75,7 +74,6 @@ pub fn fetch_among_outside_writes(
   fetch = cache.start_fetch(query)
   for write in writes {
     invariant cache.has_missed_nothing(fetch)
-    invariant every each: PendingWrite { cache.is_pending(each) == (old cache).is_pending(each) }
 
     cache.report(write)
   }
