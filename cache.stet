@@ -13,6 +13,7 @@ import ./write { Write }
 
 // It only holds fresh results. One that goes stale is dropped, so it can't be read by mistake.
 pub type Cache {
+  internal readonly name: Frozen<Text>,
   results: Map<Query, Answer> = Map(),
   flights: Map<Fetch, Flight> = Map(),
   pending: Pending = Pending(),
@@ -34,6 +35,9 @@ pub type Cache {
   claim every fetch: Fetch {
     if @flights.get(fetch) is some(flight) { not flight.is_due(fetch, @pending) }
   }
+
+  // It keeps its name for good.
+  claim every pub method { @name == old @name }
 
   // No other call starts or finishes a write.
   claim every pub method except [start_write, finish_write] { identical(@pending, old @pending) }
@@ -103,7 +107,12 @@ FetchEnded is Shown {
   }
 }
 
-pub fn Cache.new() -> Cache { Cache {} }
+// Give it a name that this run of the app hasn't used, such as a count of sign-ins.
+pub fn Cache.new(name: Str) -> Cache {
+  claim result.name.value == name
+
+  Cache { name: Frozen.of(name) }
+}
 
 // Returns the query's result if it's fresh, or none if it has to be fetched.
 pub fn Cache.get(self, query: Query) -> read Answer? { @results.get(query) }

@@ -13,7 +13,7 @@ fn Cache.load(edit self, query: Query, reply: Answer) {
 }
 
 test "one write keeps, patches and discards different results" {
-  var cache = Cache()
+  var cache = Cache("1")
   cache.load(tasks("open"), :rows([row(1, "Wash")]))
   cache.load(tasks("done"), :rows([]))
   cache.load(tasks("late"), :rows([]))
@@ -31,7 +31,7 @@ test "one write keeps, patches and discards different results" {
 }
 
 test "an older fetch that finishes last doesn't undo a write" {
-  var cache = Cache()
+  var cache = Cache("1")
   slow = cache.start_fetch(tasks("open"))
   cache.report(adding(1, "Wash"))
   cache.load(tasks("open"), :rows([row(1, "Wash")]))
@@ -40,7 +40,7 @@ test "an older fetch that finishes last doesn't undo a write" {
 }
 
 test "a discarded reply leaves a fresh result alone" {
-  var cache = Cache()
+  var cache = Cache("1")
   cache.load(tasks("open").count(), :count(0))
   fetch = cache.start_fetch(tasks("open").count())
   cache.report(adding(1, "Wash"))
@@ -49,7 +49,7 @@ test "a discarded reply leaves a fresh result alone" {
 }
 
 test "a fetch ends once, however it ends" {
-  var cache = Cache()
+  var cache = Cache("1")
   fetch = cache.start_fetch(tasks("open"))
   match each(0..3) {
     0 => cache.cancel_fetch(fetch)
@@ -65,7 +65,7 @@ test "a fetch ends once, however it ends" {
 }
 
 test "discarding a table reaches its fetches under way, and no other table" {
-  var cache = Cache()
+  var cache = Cache("1")
   cache.load(tasks("open"), :rows([]))
   cache.load(Query("people"), :rows([]))
   of_tasks = cache.start_fetch(tasks("done"))
@@ -79,7 +79,7 @@ test "discarding a table reaches its fetches under way, and no other table" {
 }
 
 test "nothing that was fetched before discard_all is remembered after it" {
-  var cache = Cache()
+  var cache = Cache("1")
   cache.load(Query("people"), :rows([]))
   fetch = cache.start_fetch(tasks("open"))
   expect cache.discard_all().size == 1
@@ -87,7 +87,7 @@ test "nothing that was fetched before discard_all is remembered after it" {
 }
 
 test "a discard reaches a reply that's already held" {
-  var cache = Cache()
+  var cache = Cache("1")
   sent = cache.start_write("tasks")
   expect cache.finish_fetch(cache.start_fetch(tasks("open")), :rows([])) == :held
   notices = if each(true, false) { cache.discard_all() } else { cache.discard_table("tasks") }
@@ -97,7 +97,7 @@ test "a discard reaches a reply that's already held" {
 }
 
 test "a write isn't counted twice when a reply overtakes the news of it" {
-  var cache = Cache()
+  var cache = Cache("1")
   count = tasks("open").count()
   sent = cache.start_write("tasks")
   expect cache.finish_fetch(cache.start_fetch(count), :count(1)) == :held
@@ -108,7 +108,7 @@ test "a write isn't counted twice when a reply overtakes the news of it" {
 }
 
 test "a reply waits only for its table's writes that were sent before it came" {
-  var cache = Cache()
+  var cache = Cache("1")
   _ = cache.start_write("people")
   fetch = cache.start_fetch(tasks("open"))
   first = cache.start_write("tasks")
@@ -124,7 +124,7 @@ test "a reply waits only for its table's writes that were sent before it came" {
 }
 
 test "one write lets go of several replies, and a discarded one doesn't undo another" {
-  var cache = Cache()
+  var cache = Cache("1")
   count = tasks("open").count()
   sent = cache.start_write("tasks")
   early = cache.start_fetch(count)
@@ -139,7 +139,7 @@ test "one write lets go of several replies, and a discarded one doesn't undo ano
 }
 
 test "a held reply can be canceled" {
-  var cache = Cache()
+  var cache = Cache("1")
   sent = cache.start_write("tasks")
   fetch = cache.start_fetch(tasks("open"))
   expect cache.finish_fetch(fetch, :rows([])) == :held
@@ -148,9 +148,9 @@ test "a held reply can be canceled" {
 }
 
 test "a fetch from another cache is refused, and leaves this one's fetch under way" {
-  var cache = Cache()
+  var cache = Cache("1")
   stray = cache.start_fetch(Query("tasks").equal("owner", 1).count())
-  cache = Cache()
+  cache = Cache("2")
   count = Query("tasks").equal("owner", 2).count()
   fetch = cache.start_fetch(count)
 
@@ -161,9 +161,9 @@ test "a fetch from another cache is refused, and leaves this one's fetch under w
 }
 
 test "a write from another cache doesn't let go of this one's replies" {
-  var cache = Cache()
+  var cache = Cache("1")
   stray = cache.start_write("people")
-  cache = Cache()
+  cache = Cache("2")
   sent = cache.start_write("tasks")
   count = tasks("open").count()
   expect cache.finish_fetch(cache.start_fetch(count), :count(1)) == :held
@@ -174,7 +174,7 @@ test "a write from another cache doesn't let go of this one's replies" {
 }
 
 test "after discard_all, an earlier fetch can't pass for a new one of the same query" {
-  var cache = Cache()
+  var cache = Cache("1")
   count = tasks("open").count()
   earlier = cache.start_fetch(count)
   cache.discard_all()
@@ -184,7 +184,7 @@ test "after discard_all, an earlier fetch can't pass for a new one of the same q
 }
 
 test "a field that the server may have changed stays unknown when another is excepted later" {
-  var cache = Cache()
+  var cache = Cache("1")
   recent = Query("tasks").using(["title"]).descending("edited")
   cache.load(recent, :rows([row(2, "Dry").having("edited", 2), row(1, "Wash").having("edited", 1)]))
 
@@ -195,7 +195,7 @@ test "a field that the server may have changed stays unknown when another is exc
 }
 
 test "a long queue of writes drains quickly while replies are held" {
-  var cache = Cache()
+  var cache = Cache("1")
   queue = List.filled_by(10_000, _ => cache.start_write("tasks"))
   for list in 0..100 {
     expect cache.finish_fetch(cache.start_fetch(tasks("{list}")), :rows([])) == :held

@@ -200,12 +200,18 @@ spec fn is_unfinished(sent: Int, moment: Int, query: Query, calls: [Call]) -> Bo
 // Makes any calls in any order, on any queries and tables, with fetches and writes overlapping as
 // they like. Wherever it stops, a result that's fresh is right, so no held or slow reply has
 // brought back old data or counted a write twice.
-pub fn any_calls(calls: [Call], stop: Size, query: Query, truth: ProofOnly<Truth>) -> Cache {
+pub fn any_calls(
+  name: Str,
+  calls: [Call],
+  stop: Size,
+  query: Query,
+  truth: ProofOnly<Truth>,
+) -> Cache {
   require stop <= calls.size
   proved require is_fair(query, calls, truth)
   claim result.is_right(query, truth.tables[stop])
 
-  var app = App {}
+  var app = App { cache: Cache(name) }
   for at in 0..stop {
     invariant app.is_sound(at, query, calls, truth)
 
@@ -216,11 +222,7 @@ pub fn any_calls(calls: [Call], stop: Size, query: Query, truth: ProofOnly<Truth
 }
 
 // A cache, and what each call that started a fetch or a write returned.
-type App {
-  cache: Cache = Cache(),
-  fetches: Map<Int, Fetch> = Map(),
-  writes: Map<Int, PendingWrite> = Map(),
-}
+type App { cache: Cache, fetches: Map<Int, Fetch> = Map(), writes: Map<Int, PendingWrite> = Map() }
 
 fn App.make_call(edit self, at: Size, query: Query, calls: [Call], truth: ProofOnly<Truth>) {
   require at < calls.size

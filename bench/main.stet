@@ -25,7 +25,7 @@ fn time_writes(edit cache: Cache, label: Str) {
 
 fn main() {
   by_due = Query("tasks").using(["title"]).ascending("due")
-  var many = Cache()
+  var many = Cache("many")
   for owner in 0..query_count {
     rows =
       List.filled_by(row_count / query_count, n => owner + n * query_count).map(id => task(id, id))
@@ -35,7 +35,7 @@ fn main() {
   time_writes(edit many, "{query_count} lists")
 
   all = List.filled_by(row_count, id => task(id, id))
-  var long = Cache()
+  var long = Cache("long")
   _ = long.finish_fetch(long.start_fetch(by_due), :rows(all))
   slow = long.start_fetch(by_due)
   time_writes(edit long, "one list of {row_count} rows")

@@ -27,7 +27,7 @@ fn show(cache: Cache, event: Str) {
 }
 
 fn main() {
-  var cache = Cache()
+  var cache = Cache("sign-in 1")
   wash = task(1, "Wash", "open", 10)
   dry = task(2, "Dry", "open", 20)
   _ = cache.finish_fetch(cache.start_fetch(with_status("open")), :rows([wash, dry]))

@@ -22,7 +22,7 @@ fn positions_in(order: Order) -> List<Int> {
 fn list_after(at: Int) -> Query { Query("tasks").equal("list", at) }
 
 test "in whatever order a backlog of writes finishes, each reply is let go with its last" {
-  var cache = Cache(), sent = List<PendingWrite>()
+  var cache = Cache("1"), sent = List<PendingWrite>()
   _ = cache.start_write("people")
 
   // How many writes each reply still waits for, by the position of the last one before it came.

@@ -36,7 +36,7 @@ type App {
   rng: Rng,
   palette: Palette,
   questions: List<Question>,
-  cache: Cache = Cache(),
+  cache: Cache = Cache("1"),
   // The rows after the reported writes, and the server's, which may be ahead of those.
   reported: Database = Map(),
   served: Database = Map(),
