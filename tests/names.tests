@@ -1,0 +1,42 @@
+// An app that makes a new cache at each sign-in, and then makes the same first calls as before.
+
+import stale { Answer, Cache, FetchEnded, Query, Record }
+
+fn list() -> Query { Query("tasks").equal("status", "open").using(["title"]) }
+
+fn count() -> Query { Query("tasks").count() }
+
+fn just(id: Int, title: Str) -> Answer { :rows([Record(id).having("title", title)]) }
+
+test "a reply is refused by a cache with another name, and is still good in its own" {
+  (first_name, second_name) = each(
+    ("1", "2"),
+    ("a", "A"),
+    ("A", "a"),
+    ("", "a"),
+    ("a", ""),
+    ("a", "a "),
+    ("\u{e9}", "e\u{301}"),
+  )
+
+  var first = Cache(first_name), second = Cache(second_name)
+  of_first = first.start_fetch(list())
+  of_second = second.start_fetch(list())
+
+  expect second.finish_fetch(of_first, just(1, "Old")) fails FetchEnded {}
+  expect second.get(list()) is none
+  expect second.finish_fetch(of_second, just(2, "New")) == :kept
+  expect second.get(list()) == just(2, "New")
+
+  expect first.finish_fetch(of_first, just(1, "Old")) == :kept
+  expect first.get(list()) == just(1, "Old") and second.get(list()) == just(2, "New")
+}
+
+test "canceling another cache's fetch leaves this one's under way" {
+  var first = Cache("1"), second = Cache("2")
+  of_first = first.start_fetch(count())
+  of_second = second.start_fetch(count())
+
+  second.cancel_fetch(of_first)
+  expect second.finish_fetch(of_second, :count(4)) == :kept and second.get(count()) == :count(4)
+}
