@@ -3,7 +3,7 @@
 part plain_terms, proofs/running
 
 import ./answer { Answer }
-import ./cache { Arrival, Cache, Fetch, Notice }
+import ./cache { Arrival, Cache, Fetch, FetchEnded, Notice }
 import ./meaning { Table, is_answer, is_known_outside, is_step, says_enough_for_reply }
 import ./pending { PendingWrite }
 import ./query { Condition, Query }
@@ -116,6 +116,27 @@ pub fn held_among_outside_writes(
   }
 
   cache.finish_write(sent)
+}
+
+// Whatever calls either has had, a reply that belongs to a cache with another name changes nothing.
+pub fn reply_to_wrong_cache(
+  edit cache: Cache,
+  edit other: Cache,
+  query: Query,
+  reply: Answer,
+) -> Arrival {
+  proved require cache.name != other.name
+  claim fails FetchEnded and identical(cache, old cache)
+
+  cache.finish_fetch(other.start_fetch(query), reply)
+}
+
+// Nor does canceling that cache's fetch.
+pub fn cancel_in_wrong_cache(edit cache: Cache, edit other: Cache, query: Query) {
+  proved require cache.name != other.name
+  claim identical(cache, old cache)
+
+  cache.cancel_fetch(other.start_fetch(query))
 }
 
 // Anything that an app can do to a cache. A call that ends a fetch or a write names it by the
