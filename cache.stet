@@ -13,6 +13,7 @@ import ./write { Write }
 
 // It only holds fresh results. One that goes stale is dropped, so it can't be read by mistake.
 pub type Cache {
+  // It's shared with what the cache hands out, so that a long name isn't copied for each request.
   internal readonly name: Frozen<Text>,
   results: Map<Query, Answer> = Map(),
   flights: Map<Fetch, Flight> = Map(),
@@ -20,7 +21,7 @@ pub type Cache {
   internal readonly next_ticket: Int = 0,
 }
   claim every fetch: Fetch {
-    if @flights.has(fetch) { fetch.ticket < @next_ticket }
+    if @flights.has(fetch) { fetch.cache_name == @name and fetch.ticket < @next_ticket }
   }
 
   claim every write: PendingWrite {
@@ -75,8 +76,9 @@ pub type Cache {
   ] { identical(@results, old @results) }
 
 // Stands for one request to the server. Every cache numbers its tickets from 0, so this holds the
-// query too, and a reply that reaches the wrong cache can't become some other query's result.
-pub type Fetch { internal ticket: Int, internal query: Query }
+// name of the one that made it. It holds the query too, so that even in a cache with the same name,
+// a reply can't become some other query's result.
+pub type Fetch { internal cache_name: Frozen<Text>, internal ticket: Int, internal query: Query }
 
 Fetch is Equal
 
@@ -133,7 +135,7 @@ pub fn Cache.start_fetch(edit self, take query: Query) -> Fetch {
   claim every table: Table { @is_ready(result, table, table) }
   claim @held_reply(result) is none and @keeps_fetches(old self, result)
 
-  fetch = Fetch { ticket: @next_ticket, query }
+  fetch = Fetch { cache_name: @name, ticket: @next_ticket, query }
   @next_ticket += 1
   @flights[fetch] = Flight { missed: Missed() }
   fetch
@@ -240,9 +242,11 @@ fn settle(
   outcome
 }
 
-// Ends a fetch that will get no reply. It does nothing if the fetch has already ended.
+// Ends a fetch that will get no reply. It does nothing if the fetch has already ended, or is
+// another cache's.
 pub fn Cache.cancel_fetch(edit self, fetch: Fetch) {
   claim not @is_under_way(fetch) and @keeps_fetches(old self, fetch)
+  claim if not (old self).is_under_way(fetch) { identical(self, old self) }
 
   @flights.swap_remove(fetch)
 }

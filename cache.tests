@@ -150,7 +150,7 @@ test "a held reply can be canceled" {
 test "a fetch from another cache is refused, and leaves this one's fetch under way" {
   var cache = Cache("1")
   stray = cache.start_fetch(Query("tasks").equal("owner", 1).count())
-  cache = Cache("2")
+  cache = Cache(each("1", "2"))
   count = Query("tasks").equal("owner", 2).count()
   fetch = cache.start_fetch(count)
 
@@ -163,7 +163,7 @@ test "a fetch from another cache is refused, and leaves this one's fetch under w
 test "a write from another cache doesn't let go of this one's replies" {
   var cache = Cache("1")
   stray = cache.start_write("people")
-  cache = Cache("2")
+  cache = Cache(each("1", "2"))
   sent = cache.start_write("tasks")
   count = tasks("open").count()
   expect cache.finish_fetch(cache.start_fetch(count), :count(1)) == :held
