@@ -1,6 +1,6 @@
 // An app that makes a new cache at each sign-in, and then makes the same first calls as before.
 
-import stale { Answer, Cache, FetchEnded, Query, Record }
+import stale { Answer, Cache, FetchEnded, Notice, Query, Record, Write }
 
 fn list() -> Query { Query("tasks").equal("status", "open").using(["title"]) }
 
@@ -39,4 +39,22 @@ test "canceling another cache's fetch leaves this one's under way" {
 
   second.cancel_fetch(of_first)
   expect second.finish_fetch(of_second, :count(4)) == :kept and second.get(count()) == :count(4)
+}
+
+test "finishing another cache's write doesn't get this one's counted twice" {
+  var first = Cache("1"), second = Cache("2")
+  of_first = first.start_write("tasks")
+  of_second = second.start_write("tasks")
+  expect second.finish_fetch(second.start_fetch(count()), :count(6)) == :held
+  expect first.finish_fetch(first.start_fetch(list()), just(1, "Old")) == :held
+
+  expect second.finish_write(of_first) == [] and second.get(count()) is none
+  second.report(Write.insert("tasks", Record(6)))
+  expect second.finish_write(of_second) == [Notice { query: count(), outcome: :discarded }]
+  expect second.get(count()) is none
+  expect second.finish_fetch(second.start_fetch(count()), :count(6)) == :kept
+  expect second.get(count()) == :count(6)
+
+  // The write is still good in its own cache.
+  expect first.finish_write(of_first) == [Notice { query: list(), outcome: :kept }]
 }
