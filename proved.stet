@@ -139,6 +139,14 @@ pub fn cancel_in_wrong_cache(edit cache: Cache, edit other: Cache, query: Query)
   cache.cancel_fetch(other.start_fetch(query))
 }
 
+// Nor does finishing that cache's write, which gives no notices.
+pub fn finish_in_wrong_cache(edit cache: Cache, edit other: Cache, table: Str) -> List<Notice> {
+  proved require cache.name != other.name
+  claim result.is_empty() and identical(cache, old cache)
+
+  cache.finish_write(other.start_write(table))
+}
+
 // Anything that an app can do to a cache. A call that ends a fetch or a write names it by the
 // position of the call that started it.
 pub type Call =
