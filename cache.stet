@@ -17,9 +17,10 @@ pub type Cache {
   internal readonly name: Frozen<Text>,
   results: Map<Query, Answer> = Map(),
   flights: Map<Fetch, Flight> = Map(),
-  pending: Pending = Pending(),
+  pending: Pending,
   internal readonly next_ticket: Int = 0,
 }
+  claim @pending.cache_name == @name
   claim every fetch: Fetch {
     if @flights.has(fetch) { fetch.cache_name == @name and fetch.ticket < @next_ticket }
   }
@@ -113,7 +114,8 @@ FetchEnded is Shown {
 pub fn Cache.new(name: Str) -> Cache {
   claim result.name.value == name
 
-  Cache { name: Frozen.of(name) }
+  frozen: Frozen<Text> = Frozen.of(name)
+  Cache { name: frozen, pending: Pending(frozen) }
 }
 
 // Returns the query's result if it's fresh, or none if it has to be fetched.
@@ -412,7 +414,7 @@ fn remove_discarded(edit results: Map<Query, Answer>, notices: [Notice]) {
 // Call this before sending a write, since a reply can show the write before the app hears that it
 // was made. Until `finish_write`, replies about this table are held back.
 pub fn Cache.start_write(edit self, table: Str) -> PendingWrite {
-  write = PendingWrite { ticket: @next_ticket, table }
+  write = PendingWrite { cache_name: @name, ticket: @next_ticket, table }
   @next_ticket += 1
   @pending.add(write)
   write
@@ -420,7 +422,7 @@ pub fn Cache.start_write(edit self, table: Str) -> PendingWrite {
 
 // Call this once the write has been reported, or is known not to have been made. If you can't tell,
 // call `discard_table` first. It returns a notice for each reply that no longer has to be held. A
-// reply doesn't wait for writes that were started after it came.
+// reply doesn't wait for writes that were started after it came. It ignores another cache's write.
 pub fn Cache.finish_write(edit self, write: PendingWrite) -> ignorable List<Notice> {
   claim every other: PendingWrite {
     @is_pending(other) == (other != write and (old self).is_pending(other))
@@ -484,6 +486,7 @@ pub fn Cache.finish_write(edit self, write: PendingWrite) -> ignorable List<Noti
         and result.any(notice => notice.query == query and notice.outcome != :discarded))
   }
 
+  if write.cache_name != @name { return [] }
   @pending.remove(write)
   due = @flights.filter_map((fetch, flight) => if flight.is_due(fetch, @pending) {
     fetch
