@@ -428,6 +428,8 @@ pub fn Cache.finish_write(edit self, write: PendingWrite) -> ignorable List<Noti
     @is_pending(other) == (other != write and (old self).is_pending(other))
   }
 
+  claim if write.cache_name != @name { result.is_empty() and identical(self, old self) }
+
   // A reply is let go just when the last write that it waits for finishes.
   claim every fetch: Fetch {
     identical(

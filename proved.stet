@@ -148,7 +148,8 @@ pub fn finish_in_wrong_cache(edit cache: Cache, edit other: Cache, table: Str) -
 }
 
 // Anything that an app can do to a cache. A call that ends a fetch or a write names it by the
-// position of the call that started it.
+// position of the call that started it. A stray one is given any Fetch or PendingWrite that belongs
+// to another name.
 pub type Call =
   | start_fetch(Query)
   | finish_fetch(Size, Answer)
@@ -159,6 +160,9 @@ pub type Call =
   | finish_write(Size)
   | discard_table(Text)
   | discard_all
+  | finish_stray_fetch(Fetch, Answer)
+  | cancel_stray_fetch(Fetch)
+  | finish_stray_write(PendingWrite)
 
 // What really happened to one query's table. Moment n is when n calls have been made.
 pub spec data Truth {
@@ -227,8 +231,8 @@ spec fn is_unfinished(sent: Int, moment: Int, query: Query, calls: [Call]) -> Bo
 }
 
 // Makes any calls in any order, on any queries and tables, with fetches and writes overlapping as
-// they like. Wherever it stops, a result that's fresh is right, so no held or slow reply has
-// brought back old data or counted a write twice.
+// they like, and other caches' mixed in. Wherever it stops, a result that's fresh is right, so no
+// held, slow or stray reply has brought back old data or counted a write twice.
 pub fn any_calls(
   name: Str,
   calls: [Call],
@@ -277,5 +281,10 @@ fn App.make_call(edit self, at: Size, query: Query, calls: [Call], truth: ProofO
     }
     :discard_table(table) => @cache.discard_table(table)
     :discard_all => @cache.discard_all()
+    :finish_stray_fetch(fetch, reply) => if fetch.cache_name != @cache.name {
+      _ = @cache.finish_fetch(fetch, reply) catch _ { return }
+    }
+    :cancel_stray_fetch(fetch) => if fetch.cache_name != @cache.name { @cache.cancel_fetch(fetch) }
+    :finish_stray_write(write) => if write.cache_name != @cache.name { @cache.finish_write(write) }
   }
 }

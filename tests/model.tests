@@ -36,7 +36,11 @@ type App {
   rng: Rng,
   palette: Palette,
   questions: List<Question>,
-  cache: Cache = Cache("1"),
+  cache: Cache = Cache("new"),
+  // The last user's cache starts the same fetches and writes, so only its name tells them apart.
+  last_cache: Cache = Cache("old"),
+  stray_fetches: List<(Question, Fetch)> = [],
+  stray_writes: List<PendingWrite> = [],
   // The rows after the reported writes, and the server's, which may be ahead of those.
   reported: Database = Map(),
   served: Database = Map(),
@@ -63,16 +67,21 @@ fn App.step(edit self) {
   match @rng.below(12) {
     0 if @rng.below(20) == 0 => @write_in_bulk(if @rng.below(4) == 0 { none } else { table })
     0..=1 => if @make_write(table) is some(event) { @report(event) }
-    2 => @sent.push(Sent { table, pending: @cache.start_write(table_names[table]) })
+    2 => {
+      @sent.push(Sent { table, pending: @cache.start_write(table_names[table]) })
+      @stray_writes.push(@last_cache.start_write(table_names[table]))
+    }
     3..=4 => {
       question = @questions[@rng.below(@questions.size)]
       @requests.push(Request { question, fetch: @cache.start_fetch(question.query()) })
+      @stray_fetches.push((question, @last_cache.start_fetch(question.query())))
     }
     5..=7 => @advance_write()
     8 if @rng.below(4) == 0 => @finish_again()
     else => @advance_request()
   }
 
+  if @rng.below(4) == 0 { @make_stray_call() }
   for question in @questions {
     if @cache.get(question.query()) is some(answer) { expect answer == question.answer(@reported) }
   }
@@ -186,6 +195,22 @@ fn App.finish_again(edit self) {
   held = @requests.filter(request => not request.awaited.is_empty()).map(request => request.fetch)
   for fetch in held + @ended.last_items(2) {
     expect @cache.finish_fetch(fetch, :rows([])) fails FetchEnded {}
+  }
+}
+
+// The model takes no note of these calls, so if one changes the cache, a later step disagrees.
+fn App.make_stray_call(edit self) {
+  if @rng.below(3) == 0 {
+    write = @rng.choice(@stray_writes.last_items(3)) else return
+    expect @cache.finish_write(write) == []
+    return
+  }
+
+  (question, fetch) = @rng.choice(@stray_fetches.last_items(3)) else return
+  if @rng.below(2) == 0 {
+    @cache.cancel_fetch(fetch)
+  } else {
+    expect @cache.finish_fetch(fetch, question.answer(Map())) fails FetchEnded {}
   }
 }
 
