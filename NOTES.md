@@ -9,13 +9,6 @@
   safe reading, unless the write says that the rest is unchanged.
 - **How does the server compare values?** SPEC.md doesn't say, so the package fixes one order, and
   the server has to use the same.
-- **Should a cache know every Fetch that isn't its own?** Two new caches that get the same calls are
-  equal, so each takes the other's Fetch for the same query, or PendingWrite for the same table. A
-  random number in each would stop that, but every app would then have to grant the package
-  `Random`. It still uses no port, and README.md says to call `discard_all` and keep the cache. An
-  app that makes a new cache at sign-in instead is likely to repeat its first calls. Then the last
-  user's late reply is fresh for the next user, whose own is refused, and a late `finish_write` can
-  get a write counted twice. The other cure is an id that the app has to pass to `Cache()`.
 - **Should `discard_all` give up on unfinished writes?** It doesn't, so one whose PendingWrite is
   lost keeps its table from ever being remembered again. Giving up could count that write twice, if
   it's reported later. Or the compiler could insist that each is finished, but then an app couldn't
@@ -25,15 +18,19 @@
   by id would help, at a cost in memory for every list. For now, call `discard_table` for an import.
 
 ## Rules that must always hold
-1. A fresh result is what my query would return after all the writes that I've reported.
+1. A fresh result is what my query would return after all the writes that I've reported, even when
+   the calls of rule 10 are mixed in with my own.
 2. A write that's known to be outside my query, both before and after, never costs me a refetch.
 3. A value that I didn't give is never guessed: it might match, and it might have changed.
-4. A slow reply never brings back old data, and no write is counted twice.
+4. A slow reply never brings back old data, and no write is counted twice, even with the calls of
+   rule 10 mixed in.
 5. I'm told of every remembered result that a write patched or discarded.
 6. A reply never becomes the result of a query that it wasn't fetched for.
 7. A write that says enough patches my result, and doesn't cost me a refetch.
 8. Nothing that was fetched before I discarded a table is fresh afterward.
 9. A held reply is let go as soon as the writes that it waits for have finished.
+10. A reply, a cancel or a finished write that belongs to a cache with another name never changes my
+    cache in any way.
 
 ## Other rules
 - Two queries share a result only if they have the same conditions and fields, in the same order,

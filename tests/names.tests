@@ -58,3 +58,34 @@ test "finishing another cache's write doesn't get this one's counted twice" {
   // The write is still good in its own cache.
   expect first.finish_write(of_first) == [Notice { query: list(), outcome: :kept }]
 }
+
+test "a cache keeps its name through discard_all" {
+  var cache = Cache("1")
+  earlier = cache.start_fetch(count())
+  cache.discard_all()
+  later = cache.start_fetch(count())
+  expect cache.finish_fetch(earlier, :count(1)) == :discarded
+  expect cache.finish_fetch(later, :count(2)) == :kept and cache.get(count()) == :count(2)
+}
+
+test "a lost write outlasts discard_all, but doesn't hold up a cache with a new name" {
+  var first = Cache("1"), second = Cache("2")
+  _ = first.start_write("tasks")
+  first.discard_all()
+  expect first.finish_fetch(first.start_fetch(count()), :count(5)) == :held
+  expect second.finish_fetch(second.start_fetch(count()), :count(5)) == :kept
+  expect first.get(count()) is none and second.get(count()) == :count(5)
+}
+
+test "discard_table takes account of the old cache's write, whether or not a reply showed it" {
+  var first = Cache("1"), second = Cache("2")
+  sent = first.start_write("tasks")
+  expect second.finish_fetch(second.start_fetch(count()), :count(each(5, 6))) == :kept
+  slow = second.start_fetch(count())
+
+  first.finish_write(sent)
+  expect second.discard_table("tasks") == [Notice { query: count(), outcome: :discarded }]
+  expect second.finish_fetch(slow, :count(each(5, 6))) == :discarded
+  expect second.get(count()) is none
+  expect second.finish_fetch(second.start_fetch(count()), :count(6)) == :kept
+}
