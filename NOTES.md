@@ -1,21 +1,7 @@
 # Notes
 
 ## Open questions
-- **Has a reply that was in flight seen a write or not?** SPEC.md gives no versions, so the package
-  can't tell, and only keeps an answer that's right either way. So a count is discarded if a write
-  that may change it overlaps its fetch, and one that changes faster than it can be fetched is never
-  remembered. A version on each write and reply would mend that.
-- **Is a field that a write doesn't mention unchanged, or unknown?** It's unknown, which is the
-  safe reading, unless the write says that the rest is unchanged.
-- **How does the server compare values?** SPEC.md doesn't say, so the package fixes one order, and
-  the server has to use the same.
-- **Should `discard_all` give up on unfinished writes?** It doesn't, so one whose PendingWrite is
-  lost keeps its table from ever being remembered again. Giving up could count that write twice, if
-  it's reported later. Or the compiler could insist that each is finished, but then an app couldn't
-  copy a PendingWrite, or hold one across a wait in a web page.
-- **Does a long list have to catch up with a bulk import?** A reply searches its rows once for each
-  record that it missed, so 100,000 rows that missed 10,000 inserts take 3 s, in one call. An index
-  by id would help, at a cost in memory for every list. For now, call `discard_table` for an import.
+None.
 
 ## Rules that must always hold
 1. A fresh result is what my query would return after all the writes that I've reported, even when
