@@ -7,7 +7,8 @@ None.
 1. A fresh result is what my query would return after all the writes that I've reported, even when
    the calls of rule 10 are mixed in with my own.
 2. A write that's known to be outside my query, both before and after, never costs me a refetch.
-3. A value that I didn't give is never guessed: it might match, and it might have changed.
+3. A value that neither my write nor a fresh list gives is never guessed: it might match, and it
+   might have changed.
 4. A slow reply never brings back old data, and no write is counted twice, even with the calls of
    rule 10 mixed in.
 5. I'm told of every remembered result that a write patched or discarded.
@@ -17,6 +18,11 @@ None.
 9. A held reply is let go as soon as the writes that it waits for have finished.
 10. A reply, a cancel or a finished write that belongs to a cache with another name never changes my
     cache in any way.
+11. An old value that a fresh list shows is as good as one that I gave myself: the write costs no
+    more refetches.
+12. Filling in a write never costs a refetch. If my writes and replies are true, whatever would stay
+    fresh without it still does.
+13. The order in which my lists were fetched never changes what a write does.
 
 ## Other rules
 - Two queries share a result only if they have the same conditions and fields, in the same order,
@@ -25,6 +31,12 @@ None.
 - A list at its limit is discarded when a row leaves it or moves past its end.
 - Writes are trusted, and a wrong `before` value can go unnoticed. Only some that contradict a result
   discard it, such as an insert of a matching row that it already lists.
+- A write is filled in from its table's fresh lists, as they stood just before it. A list that has
+  the record gives its old values and the conditions that it met. One that doesn't, and isn't at its
+  limit, puts it outside the queries with just the same conditions.
+- If a list's old value differs from the write's or another list's, or an inserted record is already
+  listed, nothing is filled in.
+- When queries are compared for that, a condition that's repeated counts once.
 - A reply that's refused ends its fetch. Neither it nor a discarded one disturbs a fresh result.
 - A notice from `finish_write` is about a reply, so it can say :discarded while the query still has
   a fresh result.
