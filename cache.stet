@@ -4,6 +4,7 @@ part cache_terms, proofs/holding, proofs/reporting
 
 import ./answer { Answer, Outcome }
 import ./change { change_for }
+import ./facts { Facts, facts_about }
 import ./meaning { Table, is_answer, is_known_outside, is_step, says_enough, says_enough_for_reply }
 import ./missed { Missed }
 import ./pending { Pending, PendingWrite }
@@ -311,8 +312,9 @@ pub fn Cache.report(edit self, write: Write) -> ignorable List<Notice> {
     }
   }
 
+  facts = facts_about(write, @results)
   add_to_flights(edit @flights, write)
-  notices = apply_to_results(edit @results, write)
+  notices = apply_to_results(edit @results, write, facts)
   remove_discarded(edit @results, notices)
   notices
 }
@@ -335,7 +337,7 @@ fn add_to_flights(edit flights: Map<Fetch, Flight>, write: Write) {
   }
 }
 
-fn apply_to_results(edit results: Map<Query, Answer>, write: Write) -> List<Notice> {
+fn apply_to_results(edit results: Map<Query, Answer>, write: Write, facts: Facts?) -> List<Notice> {
   claim every query: Query {
     has_followed(
       query,
@@ -370,14 +372,14 @@ fn apply_to_results(edit results: Map<Query, Answer>, write: Write) -> List<Noti
       }
     }
 
-    outcome = follow(edit answer, query, write)
+    outcome = follow(edit answer, query, write, facts)
     if outcome != :kept { notices.push(Notice { query, outcome }) }
   }
 
   notices
 }
 
-fn follow(edit answer: Answer, query: Query, write: Write) -> Outcome {
+fn follow(edit answer: Answer, query: Query, write: Write, facts: Facts?) -> Outcome {
   claim has_followed(query, write, old answer, answer, result) by {
     prove every before: Table, after: Table {
       if is_answer(query, before, old answer) and is_step(query, write, before, after) {
@@ -388,13 +390,13 @@ fn follow(edit answer: Answer, query: Query, write: Write) -> Outcome {
         }
       }
     } by {
-      if change_for(query, write) is none {
+      if change_for(query, write, facts) is none {
         meaning.answers_carry_over(query, before, after, answer)
       }
     }
   }
 
-  change = change_for(query, write) else return :kept
+  change = change_for(query, write, facts) else return :kept
   answer.apply(query, change)
 }
 

@@ -1,5 +1,6 @@
 // What a write may have done to one record, as one query sees it.
 
+import ./facts { Facts }
 import ./meaning {
   Table, is_in, is_known_outside, is_part_of, is_true_of, looks_same, is_plain_edit, tells_end,
   tells_start, leaves_alone,
@@ -72,8 +73,8 @@ pub spec fn Change.is_known_edit(self) -> Bool {
   not (@moves.enters or @moves.leaves) and every field in @changed { @after.get(field) is not none }
 }
 
-// Returns none if the write can't have made any difference to the query.
-pub fn change_for(query: Query, write: Write) -> Change? {
+// Returns none if the write itself shows that it made no difference to the query.
+pub fn change_for(query: Query, write: Write, facts: Facts? = none) -> Change? {
   claim if is_known_outside(query, write) { result is none }
   claim if result is some(change) { change.after.id == write.after.id }
   claim every before: Record?, after: Record? {
@@ -93,12 +94,22 @@ pub fn change_for(query: Query, write: Write) -> Change? {
       and every field in change.changed { not leaves_alone(write, field) }
   }
 
-  if query.table != write.table { return none }
-  moves = moves_for(query, write)
-  if not (moves.enters or moves.leaves or moves.stays_in) { return none }
-  changed = query.fields.filter(field => not write.keeps(field))
-  if not (moves.enters or moves.leaves) and changed.is_empty() { return none }
+  if not may_affect(query, write) { return none }
+  match facts {
+    some(known) => change_from(query, known.write)
+    none => change_from(query, write)
+  }
+}
 
+pub fn may_affect(query: Query, write: Write) -> Bool {
+  if query.table != write.table { return false }
+  moves = moves_for(query, write)
+  moves.enters
+    or moves.leaves
+    or (moves.stays_in and query.fields.any(field => not write.keeps(field)))
+}
+
+fn change_from(query: Query, write: Write) -> Change {
   var after = Record(write.after.id)
   for at, field in query.fields {
     invariant every each in query.fields[..at] {
@@ -115,7 +126,8 @@ pub fn change_for(query: Query, write: Write) -> Change? {
     if write.value_after(field) is some(value) { after.put(field, value) }
   }
 
-  Change { moves, after, changed }
+  changed = query.fields.filter(field => not write.keeps(field))
+  Change { moves: moves_for(query, write), after, changed }
 }
 
 fn moves_for(query: Query, write: Write) -> Moves {

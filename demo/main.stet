@@ -41,15 +41,19 @@ fn main() {
   cache.finish_write(sent)
   show(cache, "Soak is added, and all of it is known.")
 
-  before = Record(1).having("status", "open")
   after = Record(1).having("status", "done")
-  cache.report(Write.update("tasks", before, after).rest_unchanged())
-  show(cache, "Wash is done, but the write only gives its status.")
+  cache.report(Write.update("tasks", Record(1), after).rest_unchanged())
+  show(cache, "Wash is done. The write only gives its status, and the open list has the rest.")
+
+  before = Record(4).having("status", "someday")
+  cache.report(Write.update("tasks", before, Record(4).having("status", "done")).rest_unchanged())
+  show(cache, "A task that's in no list is done, so its title isn't known.")
 
   fetch = cache.start_fetch(with_status("done"))
   cache.report(
     Write.update("tasks", Record(1), Record(1).having("title", "Rinse")).rest_unchanged()
   )
-  arrival = cache.finish_fetch(fetch, :rows([task(1, "Wash", "done", 10)]))
+  reply: Answer = :rows([task(1, "Wash", "done", 10), task(4, "Iron", "done", 40)])
+  arrival = cache.finish_fetch(fetch, reply)
   show(cache, "Wash is renamed during the refetch, so the reply is {arrival}.")
 }

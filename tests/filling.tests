@@ -1,0 +1,176 @@
+// Writes that are only partly known, on a task board whose fresh lists show the rest.
+
+import stale { Answer, Cache, Notice, Query, Record, Write }
+
+fn task(id: Int, status: Str, due: Int, title: Str) -> Record {
+  Record(id).having("status", status).having("due", due).having("title", title)
+}
+
+fn wash() -> Record { task(1, "open", 10, "Wash") }
+
+fn dry() -> Record { task(2, "open", 20, "Dry") }
+
+fn fold() -> Record { task(3, "done", 30, "Fold") }
+
+fn titles() -> Query { Query("tasks").using(["title"]) }
+
+fn open() -> Query { titles().equal("status", "open").ascending("due") }
+
+fn done() -> Query { titles().equal("status", "done").ascending("due") }
+
+// A row of Open or Done.
+fn row(id: Int, title: Str, due: Int) -> Record {
+  Record(id).having("title", title).having("due", due)
+}
+
+fn titled(id: Int, title: Str) -> Record { Record(id).having("title", title) }
+
+// An update that gives no old values.
+fn becoming(after: Record) -> Write { Write.update("tasks", Record(after.id), after) }
+
+fn finishing(id: Int) -> Write {
+  becoming(Record(id).having("status", "done")).rest_unchanged()
+}
+
+fn deleting(id: Int) -> Write { Write.delete("tasks", Record(id)) }
+
+fn holding(results: [(Query, Answer)]) -> Cache {
+  var cache = Cache("1")
+  for (query, reply) in results { load(edit cache, query, reply) }
+  cache
+}
+
+fn load(edit cache: Cache, query: Query, reply: Answer) {
+  expect cache.finish_fetch(cache.start_fetch(query), reply) == :kept
+}
+
+fn patched(query: Query) -> Notice { Notice { query, outcome: :patched } }
+
+fn discarded(query: Query) -> Notice { Notice { query, outcome: :discarded } }
+
+// Open, Done and their counts, fetched in every order.
+fn each_board(open_list: Query) -> Cache {
+  var left: List<(Query, Answer)> = [
+    (open_list, :rows([wash(), dry()])),
+    (done(), :rows([fold()])),
+    (open().count(), :count(2)),
+    (done().count(), :count(1)),
+  ]
+
+  holding(List.filled_by(4, _ => left.remove(each(0..left.size))))
+}
+
+test "finishing a task moves its row and both counts, in whatever order they were fetched" {
+  var cache = each_board(open())
+  notices = cache.report(finishing(1))
+  expect cache.get(open()) == :rows([row(2, "Dry", 20)])
+  expect cache.get(done()) == :rows([row(1, "Wash", 10), row(3, "Fold", 30)])
+  expect cache.get(open().count()) == :count(1) and cache.get(done().count()) == :count(2)
+  expect notices.size == 4
+  expect [open(), done(), open().count(), done().count()].all(query => notices.has(patched(query)))
+}
+
+test "a list that the write discards still shows how the record was" {
+  var cache = each_board(open().first(2))
+  expect cache.report(finishing(1)).has(discarded(open().first(2)))
+  expect cache.get(open().first(2)) is none
+  expect cache.get(done()) == :rows([row(1, "Wash", 10), row(3, "Fold", 30)])
+  expect cache.get(open().count()) == :count(1) and cache.get(done().count()) == :count(2)
+}
+
+test "an old value isn't carried over if the field may have changed" {
+  var cache = each_board(open())
+  expect cache.report(finishing(1).rest_unchanged(["due"])).has(discarded(done()))
+  expect cache.get(open()) == :rows([row(2, "Dry", 20)]) and cache.get(done()) is none
+  expect cache.get(open().count()) == :count(1) and cache.get(done().count()) == :count(2)
+}
+
+test "an upsert of a listed record is an update, and a delete only needs its id" {
+  var cache = holding([
+    (open(), :rows([wash(), dry()])),
+    (open().count(), :count(2)),
+    (done().count(), :count(1)),
+  ])
+
+  expect cache.report(Write.upsert("tasks", task(2, "open", 20, "Air"))) == [patched(open())]
+  expect cache.get(open()) == :rows([row(1, "Wash", 10), row(2, "Air", 20)])
+
+  expect cache.report(deleting(1)) == [patched(open()), patched(open().count())]
+  expect cache.get(open()) == :rows([row(2, "Air", 20)])
+  expect cache.get(open().count()) == :count(1) and cache.get(done().count()) == :count(1)
+}
+
+test "after an unknown write, a listed record's new state is still unknown" {
+  var cache = each_board(open())
+  notices = cache.report(Write.unknown("tasks", 1))
+  expect notices.size == 4 and notices.all(notice => notice.outcome == :discarded)
+}
+
+test "a new row is put together from several lists" {
+  open_titles = titles().equal("status", "open")
+  dues = Query("tasks").using(["due"])
+  var cache = holding([
+    (open_titles, :rows([wash(), dry()])),
+    (dues, :rows([wash(), dry(), fold()])),
+    (done(), :rows([fold()])),
+  ])
+
+  expect cache.report(finishing(1)) == [patched(open_titles), patched(done())]
+  expect cache.get(open_titles) == :rows([titled(2, "Dry")])
+  expect cache.get(done()) == :rows([row(1, "Wash", 10), row(3, "Fold", 30)])
+}
+
+test "a list that was forgotten or discarded, or is another table's, shows nothing" {
+  var cache = Cache("1")
+  match each(0..3) {
+    0 => load(edit cache, Query("jobs").equal("status", "open"), :rows([wash(), dry()]))
+    1 => {
+      load(edit cache, open(), :rows([wash(), dry()]))
+      cache.forget(open())
+    }
+    else => {
+      load(edit cache, open(), :rows([wash(), dry()]))
+      cache.discard_table("tasks")
+    }
+  }
+
+  load(edit cache, open().count(), :count(2))
+  expect cache.report(deleting(each(1, 3))) == [discarded(open().count())]
+}
+
+test "a held reply that already shows a write isn't taken for the record's past" {
+  var cache = holding([(open().count(), :count(2))])
+  sent = cache.start_write("tasks")
+  reopened = task(3, "open", 30, "Fold")
+  expect cache.finish_fetch(cache.start_fetch(open()), :rows([wash(), dry(), reopened])) == :held
+  expect cache.report(becoming(reopened)) == [discarded(open().count())]
+  cache.finish_write(sent)
+  expect cache.get(open()) == :rows([row(1, "Wash", 10), row(2, "Dry", 20), row(3, "Fold", 30)])
+}
+
+test "nothing is filled in if two lists disagree" {
+  var results: List<(Query, Answer)> = [
+    (open(), :rows([wash(), dry()])),
+    (open().count(), :count(2)),
+    (titles(), :rows([titled(1, "Rinse"), dry(), fold()])),
+  ]
+
+  if each(false, true) { results.reverse() }
+  var cache = holding(results)
+  expect cache.report(deleting(1)).size == 3
+  expect cache.get(open()) == :rows([row(2, "Dry", 20)]) and cache.get(open().count()) is none
+  expect cache.get(titles()) == :rows([titled(2, "Dry"), titled(3, "Fold")])
+}
+
+test "nothing is filled in if a row or a condition disagrees with the write" {
+  soon = Query("tasks").below("due", 15).count()
+  var cache = holding([(open(), :rows([wash(), dry()])), (soon, :count(1))])
+  before = each(titled(1, "Rinse"), Record(1).having("status", "late"))
+  expect cache.report(Write.delete("tasks", before)).has(discarded(soon))
+}
+
+test "nothing is filled in if an inserted record is already listed" {
+  var cache = holding([(open(), :rows([wash(), dry()])), (done(), :rows([fold()]))])
+  insert = Write.insert("tasks", Record(1).having("status", "done")).rest_unchanged()
+  expect cache.report(insert) == [discarded(done())]
+}
