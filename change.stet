@@ -1,6 +1,6 @@
 // What a write may have done to one record, as one query sees it.
 
-import ./facts { Facts }
+import ./facts { Clues, Facts }
 import ./meaning {
   Table, is_in, is_known_outside, is_part_of, is_true_of, looks_same, is_plain_edit, tells_end,
   tells_start, leaves_alone,
@@ -96,20 +96,20 @@ pub fn change_for(query: Query, write: Write, facts: Facts? = none) -> Change? {
 
   if not may_affect(query, write) { return none }
   match facts {
-    some(known) => change_from(query, known.write)
-    none => change_from(query, write)
+    some(known) => change_from(query, known.write, known.clues)
+    none => change_from(query, write, Clues())
   }
 }
 
 pub fn may_affect(query: Query, write: Write) -> Bool {
   if query.table != write.table { return false }
-  moves = moves_for(query, write)
+  moves = moves_for(query, write, Clues())
   moves.enters
     or moves.leaves
     or (moves.stays_in and query.fields.any(field => not write.keeps(field)))
 }
 
-fn change_from(query: Query, write: Write) -> Change {
+fn change_from(query: Query, write: Write, clues: Clues) -> Change {
   var after = Record(write.after.id)
   for at, field in query.fields {
     invariant every each in query.fields[..at] {
@@ -127,46 +127,53 @@ fn change_from(query: Query, write: Write) -> Change {
   }
 
   changed = query.fields.filter(field => not write.keeps(field))
-  Change { moves: moves_for(query, write), after, changed }
+  Change { moves: moves_for(query, write, clues), after, changed }
 }
 
-fn moves_for(query: Query, write: Write) -> Moves {
+fn moves_for(query: Query, write: Write, clues: Clues) -> Moves {
   claim every before: Record?, after: Record? {
     if is_true_of(write, before, after) { result.allows(is_in(query, before), is_in(query, after)) }
   }
 
   conditions = query.conditions
-  may_start_in = write.existed != false and conditions.all(each => held(each, write) != false)
-  may_end_in = write.exists != false and conditions.all(each => holds(each, write) != false)
-  if not may_start_in and not may_end_in {
+  could_start_in =
+    write.existed != false and conditions.all(each => held(each, write, clues) != false)
+  may_end_in = write.exists != false and conditions.all(each => holds(each, write, clues) != false)
+  if not could_start_in and not may_end_in {
     return Moves { stays_out: true, enters: false, leaves: false, stays_in: false }
   }
 
-  starts_in = write.existed == true and conditions.all(each => held(each, write) == true)
-  ends_in = write.exists == true and conditions.all(each => holds(each, write) == true)
+  starts_in = write.existed == true and conditions.all(each => held(each, write, clues) == true)
+  ends_in = write.exists == true and conditions.all(each => holds(each, write, clues) == true)
+
+  // If the old values put the record in a list that doesn't have it, they're believed, so that the
+  // list sees the contradiction and is discarded.
+  may_start_in = could_start_in and (starts_in or not clues.was_outside(query))
   Moves {
     stays_out: not starts_in and not ends_in,
     enters: may_end_in
-      and (write.existed != true or conditions.any(each => may_turn(each, write, true))),
+      and (write.existed != true or conditions.any(each => may_turn(each, write, clues, true))),
     leaves: may_start_in
-      and (write.exists != true or conditions.any(each => may_turn(each, write, false))),
+      and (write.exists != true or conditions.any(each => may_turn(each, write, clues, false))),
     stays_in: may_start_in and may_end_in,
   }
 }
 
 // Whether a condition held before the write, or none if that isn't known.
-fn held(condition: Condition, write: Write) -> Bool? {
-  condition.accepts(try write.before.get(condition.field))
+fn held(condition: Condition, write: Write, clues: Clues) -> Bool? {
+  if write.before.get(condition.field) is some(value) { return condition.accepts(value) }
+  if clues.has_met(condition) { true } else { none }
 }
 
 // Whether a condition holds after the write, or none if that isn't known.
-fn holds(condition: Condition, write: Write) -> Bool? {
-  condition.accepts(try write.value_after(condition.field))
+fn holds(condition: Condition, write: Write, clues: Clues) -> Bool? {
+  if write.value_after(condition.field) is some(value) { return condition.accepts(value) }
+  if clues.has_met(condition) and write.keeps(condition.field) { true } else { none }
 }
 
 // Whether the write may have turned a condition to `outcome`, from its opposite.
-fn may_turn(condition: Condition, write: Write, outcome: Bool) -> Bool {
+fn may_turn(condition: Condition, write: Write, clues: Clues, outcome: Bool) -> Bool {
   not write.keeps(condition.field)
-    and held(condition, write) != outcome
-    and holds(condition, write) != (not outcome)
+    and held(condition, write, clues) != outcome
+    and holds(condition, write, clues) != (not outcome)
 }

@@ -174,3 +174,80 @@ test "nothing is filled in if an inserted record is already listed" {
   insert = Write.insert("tasks", Record(1).having("status", "done")).rest_unchanged()
   expect cache.report(insert) == [discarded(done())]
 }
+
+fn due_below(due: Int) -> Query { titles().below("due", due) }
+
+test "a list's range settles the same range, and a list without the record settles its count" {
+  var cache = holding([
+    (due_below(25), :rows([wash(), dry()])),
+    (due_below(25).count(), :count(2)),
+    (due_below(15).count(), :count(1)),
+  ])
+
+  expect cache.report(deleting(1))
+    == [patched(due_below(25)), patched(due_below(25).count()), discarded(due_below(15).count())]
+  expect cache.get(due_below(25)) == :rows([titled(2, "Dry")])
+  expect cache.get(due_below(25).count()) == :count(1)
+
+  expect cache.report(deleting(3)) == []
+  expect cache.get(due_below(25).count()) == :count(1)
+}
+
+test "a range that the record met only carries over if its field is unchanged" {
+  soon_done = due_below(25).equal("status", "done").count()
+  var cache = holding([
+    (due_below(25).equal("status", "open"), :rows([wash(), dry()])),
+    (soon_done, :count(0)),
+  ])
+
+  cache.report(finishing(1))
+  expect cache.get(soon_done) == :count(1)
+  cache.report(finishing(2).rest_unchanged(["due"]))
+  expect cache.get(soon_done) is none
+}
+
+test "a record that a list doesn't have was outside just the same conditions, in any order" {
+  same = Query("tasks").below("due", 25.0).equal("status", "open")
+  count = each(same, same.below("due", 25)).count()
+  var cache = holding([
+    (open().below("due", 25).first(3), :rows([wash(), dry()])),
+    (count, :count(2)),
+    (open().count(), :count(2)),
+  ])
+
+  expect cache.report(becoming(task(3, "open", 5, "Fold"))).has(discarded(open().count()))
+  expect cache.get(count) == :count(3)
+}
+
+test "a list at its limit shows nothing of a record that it doesn't have" {
+  (limit, rows) = each((1, [wash()][..]), (0, [wash()][..0]))
+  var cache = holding([(open().first(limit), :rows(rows)), (open().count(), :count(2))])
+  expect cache.report(deleting(2)) == [discarded(open().count())]
+}
+
+test "a count of none shows nothing" {
+  late = Query("tasks").equal("status", "late")
+  var cache = holding([(late.count(), :count(0))])
+  expect cache.report(deleting(1)) == [discarded(late.count())]
+}
+
+test "lists that disagree about a value don't settle a range or an absence either" {
+  var cache = holding([
+    (due_below(25), :rows([wash(), dry()])),
+    (done(), :rows([fold()])),
+    (titles(), :rows([titled(1, "Rinse"), dry(), fold()])),
+    (due_below(25).count(), :count(2)),
+    (done().count(), :count(1)),
+  ])
+
+  cache.report(deleting(1))
+  expect cache.get(due_below(25).count()) is none and cache.get(done().count()) is none
+}
+
+test "a list that another list's values contradict doesn't keep a deleted row" {
+  dues = Query("tasks").using(["due"])
+  var cache =
+    holding([(due_below(25), :rows([wash()])), (dues, :rows([task(1, "open", 40, "Wash"), dry()]))])
+
+  expect cache.report(deleting(each(1, 2))).has(discarded(due_below(25)))
+}
