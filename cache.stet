@@ -313,13 +313,13 @@ pub fn Cache.report(edit self, write: Write) -> ignorable List<Notice> {
   }
 
   facts = facts_about(write, @results)
-  add_to_flights(edit @flights, write)
+  add_to_flights(edit @flights, write, facts)
   notices = apply_to_results(edit @results, write, facts)
   remove_discarded(edit @results, notices)
   notices
 }
 
-fn add_to_flights(edit flights: Map<Fetch, Flight>, write: Write) {
+fn add_to_flights(edit flights: Map<Fetch, Flight>, write: Write, facts: Facts?) {
   claim every fetch: Fetch {
     has_taken_in(fetch.query, write, (old flights).get(fetch), flights.get(fetch))
   }
@@ -333,7 +333,7 @@ fn add_to_flights(edit flights: Map<Fetch, Flight>, write: Write) {
       }
     }
 
-    flight.missed.add(fetch.query, write)
+    flight.missed.add(fetch.query, write, facts)
   }
 }
 

@@ -7,6 +7,7 @@ part proofs/catching_up
 
 import ./answer { Answer, Outcome }
 import ./change { Change, Moves, change_for }
+import ./facts { Facts }
 import ./meaning { Table, is_answer, is_known_outside, is_step, looks_same, says_enough_for_reply }
 import ./query { Query }
 import ./record { Record }
@@ -51,7 +52,7 @@ pub fn Missed.new() -> Missed {
   Missed {}
 }
 
-pub fn Missed.add(edit self, query: Query, write: Write) {
+pub fn Missed.add(edit self, query: Query, write: Write, facts: Facts? = none) {
   claim if is_known_outside(query, write) { identical(self, old self) }
   claim @has_gap == old @has_gap
   claim if (old self).is_known(query) and says_enough_for_reply(query, write) { @is_known(query) }
@@ -62,7 +63,9 @@ pub fn Missed.add(edit self, query: Query, write: Write) {
     }
   }
 
-  latest = change_for(query, write) else return
+  // A change is kept even if the facts show that it made no difference, since it may say where the
+  // record ended up, which an earlier or a later write leaves unknown.
+  latest = change_for(query, write, facts) else return
   id = latest.after.id
   whole = if @changes.get(id) is some(earlier) { joined(query, earlier, latest) } else { latest }
   @changes[id] = or_already_seen(whole)

@@ -1,6 +1,6 @@
 // Writes that are only partly known, on a task board whose fresh lists show the rest.
 
-import stale { Answer, Cache, Notice, Query, Record, Write }
+import stale { Answer, Cache, Notice, Outcome, Query, Record, Write }
 
 fn task(id: Int, status: Str, due: Int, title: Str) -> Record {
   Record(id).having("status", status).having("due", due).having("title", title)
@@ -250,4 +250,55 @@ test "a list that another list's values contradict doesn't keep a deleted row" {
     holding([(due_below(25), :rows([wash()])), (dues, :rows([task(1, "open", 40, "Wash"), dry()]))])
 
   expect cache.report(deleting(each(1, 2))).has(discarded(due_below(25)))
+}
+
+test "the old values serve a reply that's in flight or held" {
+  var cache = holding([(open(), :rows([wash(), dry()]))])
+  fetch = cache.start_fetch(open().count())
+  (status, outcome) = each(("open", Outcome.kept), ("done", Outcome.discarded))
+  write = becoming(task(1, status, 10, "Soak"))
+
+  if each(false, true) {
+    sent = cache.start_write("tasks")
+    expect cache.finish_fetch(fetch, :count(2)) == :held
+    cache.report(write)
+    expect cache.finish_write(sent) == [Notice { query: open().count(), outcome }]
+  } else {
+    cache.report(write)
+    expect cache.finish_fetch(fetch, :count(2)).name == outcome.name
+  }
+
+  expect cache.get(open().count()) == if outcome == :kept { :count(2) } else { none }
+}
+
+test "a reply gets a missed row from the lists" {
+  var cache = holding([(open(), :rows([wash(), dry()]))])
+  fetch = cache.start_fetch(done())
+  cache.report(finishing(1))
+  expect cache.finish_fetch(fetch, :rows([fold()])) == :patched
+  expect cache.get(done()) == :rows([row(1, "Wash", 10), row(3, "Fold", 30)])
+}
+
+test "a write that the lists show to change nothing still settles an earlier, unknown one" {
+  var cache = Cache("1")
+  slow = cache.start_fetch(open())
+  cache.report(Write.unknown("tasks", 1))
+
+  (now, rows) = each((wash(), [wash(), dry()][..]), (task(1, "late", 10, "Wash"), [dry()][..]))
+  load(edit cache, open(), :rows(rows))
+  fresh = copy cache.get(open())
+  expect cache.report(becoming(now)) == []
+  expect cache.finish_fetch(slow, :rows([task(1, "open", 10, "Soak"), dry()])) == :patched
+  expect cache.get(open()) == fresh
+}
+
+test "a write that the lists show to change nothing still gives values for a later one" {
+  var cache = holding([(open(), :rows([wash(), dry()]))])
+  slow = cache.start_fetch(open().first(1))
+  expect cache.report(becoming(dry())) == []
+  cache.forget(open())
+
+  cache.report(becoming(Record(2).having("due", 5)).rest_unchanged())
+  expect cache.finish_fetch(slow, :rows([wash()])) == :patched
+  expect cache.get(open().first(1)) == :rows([row(2, "Dry", 5)])
 }
