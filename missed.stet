@@ -6,7 +6,7 @@
 part proofs/catching_up
 
 import ./answer { Answer, Outcome }
-import ./change { Change, Moves, change_for }
+import ./change { Change, Moves, change_for, may_affect }
 import ./facts { Facts }
 import ./meaning { Table, is_answer, is_known_outside, is_step, looks_same, says_enough_for_reply }
 import ./query { Query }
@@ -16,6 +16,9 @@ import ./write { Write }
 
 pub type Missed {
   changes: Map<Value, Change> = Map(),
+  // For a page, the order that `changes` would have if the app had given the old values itself. It
+  // would have no entry for a record until a write made a difference with those values known.
+  filled_order: Set<Value> = Set(),
   // Whether there were also writes that nobody could describe.
   internal has_gap: Bool = false,
 }
@@ -69,12 +72,52 @@ pub fn Missed.add(edit self, query: Query, write: Write, facts: Facts? = none) {
   id = latest.after.id
   whole = if @changes.get(id) is some(earlier) { joined(query, earlier, latest) } else { latest }
   @changes[id] = or_already_seen(whole)
+  if query.limit is not none
+      and (if facts is some(known) { may_affect(query, known.write) } else { true }) {
+    @filled_order.add(id)
+  }
 }
 
 pub fn Missed.add_gap(edit self) { @has_gap = true }
 
 // Brings a reply up to date. If the outcome is :discarded, the reply mustn't be used.
 pub fn Missed.catch_up(self, query: Query, edit reply: Answer) -> Outcome {
+  claim if @is_empty() { result == :kept }
+  claim if @has_gap { result == :discarded }
+  claim if result == :kept { identical(reply, old reply) }
+  claim every seen: Table, now: Table {
+    if @leads(query, seen, now) and is_answer(query, seen, old reply) {
+      if result == :discarded { not @is_known(query) } else { is_answer(query, now, reply) }
+    }
+  }
+
+  // A full page survives the loss of a row only if another has pushed it off first, so the order of
+  // the changes matters. Trying both means that filling in a write is never worse than leaving it
+  // as it was, nor than giving its old values by hand.
+  if @filled_order.any(id => @filled_order.position(id) != @changes.position(id)) {
+    var second = copy reply
+    outcome = @in_filled_order().apply_changes(query, edit second)
+    if outcome != :discarded {
+      reply = second
+      return outcome
+    }
+  }
+
+  @apply_changes(query, edit reply)
+}
+
+fn Missed.in_filled_order(self) -> Missed {
+  var changes = Map<Value, Change>()
+  for id in @filled_order {
+    if @changes.get(id) is some(change) { changes[id] = change }
+  }
+
+  for id, change in @changes { changes[id] = change }
+
+  Missed { changes, has_gap: @has_gap }
+}
+
+fn Missed.apply_changes(self, query: Query, edit reply: Answer) -> Outcome {
   claim if @is_empty() { result == :kept }
   claim if @has_gap { result == :discarded }
   claim if result == :kept { identical(reply, old reply) }

@@ -302,3 +302,18 @@ test "a write that the lists show to change nothing still gives values for a lat
   expect cache.finish_fetch(slow, :rows([wash()])) == :patched
   expect cache.get(open().first(1)) == :rows([row(2, "Dry", 5)])
 }
+
+// Only a row that's been pushed off a full page can leave without costing it.
+test "a page's reply catches up whether or not a write that changed nothing is taken to come first" {
+  var cache = holding([(open(), :rows([wash(), dry()]))])
+  page = open().first(1)
+  slow = cache.start_fetch(page)
+  hurry = becoming(task(2, "open", 5, "Dry"))
+
+  // The first way, the reply catches up if the app gives the old values. The second way, it does if
+  // nothing is filled in.
+  writes = each([becoming(wash()), hurry, deleting(1)], [becoming(dry()), deleting(1), hurry])
+  for write in writes { cache.report(write) }
+  expect cache.finish_fetch(slow, :rows([wash()])) == :patched
+  expect cache.get(page) == :rows([row(2, "Dry", 5)])
+}
