@@ -3,7 +3,7 @@
 part cache_terms, proofs/holding, proofs/reporting
 
 import ./answer { Answer, Outcome }
-import ./change { change_for }
+import ./change { Effect, change_for, effect_on }
 import ./facts { Facts, facts_about }
 import ./meaning { Table, is_answer, is_known_outside, is_step, says_enough, says_enough_for_reply }
 import ./missed { Missed }
@@ -312,18 +312,29 @@ pub fn Cache.report(edit self, write: Write) -> ignorable List<Notice> {
     }
   }
 
-  facts = facts_about(write, @results)
-  add_to_flights(edit @flights, write, facts)
-  notices = apply_to_results(edit @results, write, facts)
+  // Searching every list takes several times as long as the rest, so it's only done if it can help.
+  on_flights = @flights.map((fetch, _) => effect_on(fetch.query, write))
+  on_results = @results.map((query, _) => effect_on(query, write))
+  needs_facts = on_flights.has(:lacks_old_values) or on_results.has(:lacks_old_values)
+  facts = if needs_facts { facts_about(write, @results) } else { none }
+
+  add_to_flights(edit @flights, on_flights, write, facts)
+  notices = apply_to_results(edit @results, on_results, write, facts)
   remove_discarded(edit @results, notices)
   notices
 }
 
-fn add_to_flights(edit flights: Map<Fetch, Flight>, write: Write, facts: Facts?) {
+fn add_to_flights(
+  edit flights: Map<Fetch, Flight>,
+  effects: [Effect],
+  write: Write,
+  facts: Facts?,
+) {
   claim every fetch: Fetch {
     has_taken_in(fetch.query, write, (old flights).get(fetch), flights.get(fetch))
   }
 
+  var at = 0
   for fetch, edit flight in flights {
     invariant every each: Fetch {
       if _rest.has(each) {
@@ -333,11 +344,17 @@ fn add_to_flights(edit flights: Map<Fetch, Flight>, write: Write, facts: Facts?)
       }
     }
 
-    flight.missed.add(fetch.query, write, facts)
+    if effects[at] != :unaffected { flight.missed.add(fetch.query, write, facts) }
+    at += 1
   }
 }
 
-fn apply_to_results(edit results: Map<Query, Answer>, write: Write, facts: Facts?) -> List<Notice> {
+fn apply_to_results(
+  edit results: Map<Query, Answer>,
+  effects: [Effect],
+  write: Write,
+  facts: Facts?,
+) -> List<Notice> {
   claim every query: Query {
     has_followed(
       query,
@@ -352,7 +369,7 @@ fn apply_to_results(edit results: Map<Query, Answer>, write: Write, facts: Facts
     notice.outcome == outcome_in(result, notice.query) and notice.outcome != :kept
   }
 
-  var notices = List<Notice>()
+  var notices = List<Notice>(), at = 0
   for query, edit answer in results {
     invariant every notice in notices {
       notice.outcome == outcome_in(notices, notice.query) and notice.outcome != :kept
@@ -372,8 +389,12 @@ fn apply_to_results(edit results: Map<Query, Answer>, write: Write, facts: Facts
       }
     }
 
-    outcome = follow(edit answer, query, write, facts)
-    if outcome != :kept { notices.push(Notice { query, outcome }) }
+    if effects[at] != :unaffected {
+      outcome = follow(edit answer, query, write, facts)
+      if outcome != :kept { notices.push(Notice { query, outcome }) }
+    }
+
+    at += 1
   }
 
   notices

@@ -101,6 +101,17 @@ pub fn change_for(query: Query, write: Write, facts: Facts? = none) -> Change? {
   }
 }
 
+// What a write, as the app gave it, means for a query.
+pub type Effect = unaffected | has_old_values | lacks_old_values
+
+pub fn effect_on(query: Query, write: Write) -> Effect {
+  if not may_affect(query, write) { return :unaffected }
+  is_complete = write.existed == true
+    and write.before.has_all(query.fields)
+    and query.conditions.all(each => write.before.get(each.field) is not none)
+  if is_complete or write.existed == false { :has_old_values } else { :lacks_old_values }
+}
+
 pub fn may_affect(query: Query, write: Write) -> Bool {
   if query.table != write.table { return false }
   moves = moves_for(query, write, Clues())

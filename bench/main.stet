@@ -16,10 +16,18 @@ fn hurry(number: Int) -> Write {
   Write.update("tasks", task(id, id), task(id, -1 - number))
 }
 
-fn time_writes(edit cache: Cache, label: Str) {
+// Does the same, with no old values.
+fn hurry_from_feed(number: Int) -> Write {
+  id = number * 97 % row_count
+  Write.update("tasks", Record(id), task(id, -1 - write_count - number))
+}
+
+fn delete_by_id(id: Int) -> Write { Write.delete("tasks", Record(id)) }
+
+fn time_writes(edit cache: Cache, label: Str, write_for: fn(Int) -> Write) {
   start = Clock.monotonic()
   var notices = 0
-  for number in 0..write_count { notices += cache.report(hurry(number)).size }
+  for number in 0..write_count { notices += cache.report(write_for(number)).size }
   Console.print("{label}: {(Clock.monotonic() - start) / write_count} a write, {notices} notices")
 }
 
@@ -32,15 +40,25 @@ fn main() {
     _ = many.finish_fetch(many.start_fetch(by_due.equal("owner", owner)), :rows(rows))
   }
 
-  time_writes(edit many, "{query_count} lists")
+  time_writes(edit many, "{query_count} lists", hurry)
+
+  for owner in 0..query_count {
+    count = Query("tasks").equal("owner", owner).count()
+    _ = many.finish_fetch(many.start_fetch(count), :count(row_count / query_count))
+  }
+
+  time_writes(edit many, "with their counts, only new values", hurry_from_feed)
+  time_writes(edit many, "with their counts, only a listed id", delete_by_id)
+  time_writes(edit many, "with their counts, only an unlisted id", n => delete_by_id(row_count + n))
 
   all = List.filled_by(row_count, id => task(id, id))
   var long = Cache("long")
   _ = long.finish_fetch(long.start_fetch(by_due), :rows(all))
   slow = long.start_fetch(by_due)
-  time_writes(edit long, "one list of {row_count} rows")
+  time_writes(edit long, "one list of {row_count} rows", hurry)
 
   start = Clock.monotonic()
   arrival = long.finish_fetch(slow, :rows(all))
   Console.print("its reply, {arrival} after {write_count} writes: {Clock.monotonic() - start}")
+  time_writes(edit long, "that list, only new values", hurry_from_feed)
 }

@@ -317,3 +317,18 @@ test "a page's reply catches up whether or not a write that changed nothing is t
   expect cache.finish_fetch(slow, :rows([wash()])) == :patched
   expect cache.get(page) == :rows([row(2, "Dry", 5)])
 }
+
+// This runs out of steps if a write's work grows with pairs of results.
+test "a write that only gives an id is filled in from 10,000 lists, each with its count" {
+  var cache = Cache("1")
+  for list in 0..10_000 {
+    query = titles().at_least("due", list).below("due", list + 1)
+    load(edit cache, query, :rows(List.filled_by(10, at => titled(list * 10 + at, "Wash"))))
+    load(edit cache, query.count(), :count(10))
+  }
+
+  query = titles().at_least("due", 5_000).below("due", 5_001)
+  expect cache.report(deleting(-1)) == []
+  expect cache.report(deleting(50_005)) == [patched(query), patched(query.count())]
+  expect cache.get(query.count()) == :count(9)
+}
