@@ -3,7 +3,7 @@
 part cache_terms, proofs/holding, proofs/reporting
 
 import ./answer { Answer, Outcome }
-import ./change { Effect, change_for, effect_on }
+import ./change { Need, change_for, need_of }
 import ./facts { Facts, facts_about }
 import ./meaning { Table, is_answer, is_known_outside, is_step, says_enough, says_enough_for_reply }
 import ./missed { Missed }
@@ -313,23 +313,18 @@ pub fn Cache.report(edit self, write: Write) -> ignorable List<Notice> {
   }
 
   // Searching every list takes several times as long as the rest, so it's only done if it can help.
-  on_flights = @flights.map((fetch, _) => effect_on(fetch.query, write))
-  on_results = @results.map((query, _) => effect_on(query, write))
-  needs_facts = on_flights.has(:lacks_old_values) or on_results.has(:lacks_old_values)
+  flight_needs = @flights.map((fetch, _) => need_of(fetch.query, write))
+  result_needs = @results.map((query, _) => need_of(query, write))
+  needs_facts = flight_needs.has(:old_values) or result_needs.has(:old_values)
   facts = if needs_facts { facts_about(write, @results) } else { none }
 
-  add_to_flights(edit @flights, on_flights, write, facts)
-  notices = apply_to_results(edit @results, on_results, write, facts)
+  add_to_flights(edit @flights, flight_needs, write, facts)
+  notices = apply_to_results(edit @results, result_needs, write, facts)
   remove_discarded(edit @results, notices)
   notices
 }
 
-fn add_to_flights(
-  edit flights: Map<Fetch, Flight>,
-  effects: [Effect],
-  write: Write,
-  facts: Facts?,
-) {
+fn add_to_flights(edit flights: Map<Fetch, Flight>, needs: [Need], write: Write, facts: Facts?) {
   claim every fetch: Fetch {
     has_taken_in(fetch.query, write, (old flights).get(fetch), flights.get(fetch))
   }
@@ -344,14 +339,14 @@ fn add_to_flights(
       }
     }
 
-    if effects[at] != :unaffected { flight.missed.add(fetch.query, write, facts) }
+    if needs[at] != :outside { flight.missed.add(fetch.query, write, facts) }
     at += 1
   }
 }
 
 fn apply_to_results(
   edit results: Map<Query, Answer>,
-  effects: [Effect],
+  needs: [Need],
   write: Write,
   facts: Facts?,
 ) -> List<Notice> {
@@ -389,7 +384,7 @@ fn apply_to_results(
       }
     }
 
-    if effects[at] != :unaffected {
+    if needs[at] != :outside {
       outcome = follow(edit answer, query, write, facts)
       if outcome != :kept { notices.push(Notice { query, outcome }) }
     }

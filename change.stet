@@ -94,33 +94,46 @@ pub fn change_for(query: Query, write: Write, facts: Facts? = none) -> Change? {
       and every field in change.changed { not leaves_alone(write, field) }
   }
 
-  if not may_affect(query, write) { return none }
+  moves = try moves_if_affected(query, write)
   match facts {
-    some(known) => change_from(query, known.write, known.clues)
-    none => change_from(query, write, Clues())
+    some(known) => change_from(query, known.write, moves_for(query, known.write, known.clues))
+    none => change_from(query, write, moves)
   }
 }
 
-// What a write, as the app gave it, means for a query.
-pub type Effect = unaffected | has_old_values | lacks_old_values
+// What a write, as the app gave it, leaves to be found out for a query.
+pub type Need = outside | nothing | old_values
 
-pub fn effect_on(query: Query, write: Write) -> Effect {
-  if not may_affect(query, write) { return :unaffected }
-  is_complete = write.existed == true
-    and write.before.has_all(query.fields)
-    and query.conditions.all(each => write.before.get(each.field) is not none)
-  if is_complete or write.existed == false { :has_old_values } else { :lacks_old_values }
+pub fn need_of(query: Query, write: Write) -> Need {
+  may_be_in = query.table == write.table
+    and (could_start_in(query, write, Clues()) or could_end_in(query, write, Clues()))
+  if not may_be_in { return :outside }
+  if gives_old_values(query, write) or not may_affect(query, write) {
+    :nothing
+  } else {
+    :old_values
+  }
+}
+
+fn gives_old_values(query: Query, write: Write) -> Bool {
+  write.existed == false
+    or (write.existed == true
+      and write.before.has_all(query.fields)
+      and query.conditions.all(each => write.before.get(each.field) is not none))
 }
 
 pub fn may_affect(query: Query, write: Write) -> Bool {
-  if query.table != write.table { return false }
-  moves = moves_for(query, write, Clues())
-  moves.enters
-    or moves.leaves
-    or (moves.stays_in and query.fields.any(field => not write.keeps(field)))
+  moves_if_affected(query, write) is not none
 }
 
-fn change_from(query: Query, write: Write, clues: Clues) -> Change {
+fn moves_if_affected(query: Query, write: Write) -> Moves? {
+  if query.table != write.table { return none }
+  moves = moves_for(query, write, Clues())
+  may_be_edited = moves.stays_in and query.fields.any(field => not write.keeps(field))
+  if moves.enters or moves.leaves or may_be_edited { moves } else { none }
+}
+
+fn change_from(query: Query, write: Write, moves: Moves) -> Change {
   var after = Record(write.after.id)
   for at, field in query.fields {
     invariant every each in query.fields[..at] {
@@ -138,7 +151,7 @@ fn change_from(query: Query, write: Write, clues: Clues) -> Change {
   }
 
   changed = query.fields.filter(field => not write.keeps(field))
-  Change { moves: moves_for(query, write, clues), after, changed }
+  Change { moves, after, changed }
 }
 
 fn moves_for(query: Query, write: Write, clues: Clues) -> Moves {
@@ -147,19 +160,13 @@ fn moves_for(query: Query, write: Write, clues: Clues) -> Moves {
   }
 
   conditions = query.conditions
-  could_start_in =
-    write.existed != false and conditions.all(each => held(each, write, clues) != false)
-  may_end_in = write.exists != false and conditions.all(each => holds(each, write, clues) != false)
-  if not could_start_in and not may_end_in {
-    return Moves { stays_out: true, enters: false, leaves: false, stays_in: false }
-  }
-
   starts_in = write.existed == true and conditions.all(each => held(each, write, clues) == true)
   ends_in = write.exists == true and conditions.all(each => holds(each, write, clues) == true)
 
   // If the old values put the record in a list that doesn't have it, they're believed, so that the
   // list sees the contradiction and is discarded.
-  may_start_in = could_start_in and (starts_in or not clues.was_outside(query))
+  may_start_in = starts_in or (could_start_in(query, write, clues) and not clues.was_outside(query))
+  may_end_in = ends_in or could_end_in(query, write, clues)
   Moves {
     stays_out: not starts_in and not ends_in,
     enters: may_end_in
@@ -168,6 +175,14 @@ fn moves_for(query: Query, write: Write, clues: Clues) -> Moves {
       and (write.exists != true or conditions.any(each => may_turn(each, write, clues, false))),
     stays_in: may_start_in and may_end_in,
   }
+}
+
+fn could_start_in(query: Query, write: Write, clues: Clues) -> Bool {
+  write.existed != false and query.conditions.all(each => held(each, write, clues) != false)
+}
+
+fn could_end_in(query: Query, write: Write, clues: Clues) -> Bool {
+  write.exists != false and query.conditions.all(each => holds(each, write, clues) != false)
 }
 
 // Whether a condition held before the write, or none if that isn't known.

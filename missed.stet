@@ -17,8 +17,9 @@ import ./write { Write }
 pub type Missed {
   changes: Map<Value, Change> = Map(),
   // For a page, the order that `changes` would have if the app had given the old values itself. It
-  // would have no entry for a record until a write made a difference with those values known.
-  filled_order: Set<Value> = Set(),
+  // would have no entry for a record until a write made a difference with those values known. This
+  // is none until the two orders can differ.
+  filled_order: Set<Value>? = none,
   // Whether there were also writes that nobody could describe.
   internal has_gap: Bool = false,
 }
@@ -71,11 +72,15 @@ pub fn Missed.add(edit self, query: Query, write: Write, facts: Facts? = none) {
   latest = change_for(query, write, facts) else return
   id = latest.after.id
   whole = if @changes.get(id) is some(earlier) { joined(query, earlier, latest) } else { latest }
-  @changes[id] = or_already_seen(whole)
-  if query.limit is not none
-      and (if facts is some(known) { may_affect(query, known.write) } else { true }) {
-    @filled_order.add(id)
+  if query.limit is not none {
+    if facts is some(known) and not may_affect(query, known.write) {
+      if @filled_order is none { @filled_order = Set.of(@changes.keys()) }
+    } else if edit @filled_order is some(order) {
+      order.add(id)
+    }
   }
+
+  @changes[id] = or_already_seen(whole)
 }
 
 pub fn Missed.add_gap(edit self) { @has_gap = true }
@@ -94,9 +99,9 @@ pub fn Missed.catch_up(self, query: Query, edit reply: Answer) -> Outcome {
   // A full page survives the loss of a row only if another has pushed it off first, so the order of
   // the changes matters. Trying both means that filling in a write is never worse than leaving it
   // as it was, nor than giving its old values by hand.
-  if @filled_order.any(id => @filled_order.position(id) != @changes.position(id)) {
+  if @filled_order is some(order) and order.any(id => order.position(id) != @changes.position(id)) {
     var second = copy reply
-    outcome = @in_filled_order().apply_changes(query, edit second)
+    outcome = @in_order(order).apply_changes(query, edit second)
     if outcome != :discarded {
       reply = second
       return outcome
@@ -106,9 +111,10 @@ pub fn Missed.catch_up(self, query: Query, edit reply: Answer) -> Outcome {
   @apply_changes(query, edit reply)
 }
 
-fn Missed.in_filled_order(self) -> Missed {
+// Returns the same changes, with these records' first.
+fn Missed.in_order(self, order: Set<Value>) -> Missed {
   var changes = Map<Value, Change>()
-  for id in @filled_order {
+  for id in order {
     if @changes.get(id) is some(change) { changes[id] = change }
   }
 
