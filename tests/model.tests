@@ -3,7 +3,7 @@
 import random { Rng }
 import stale { Answer, Cache, Fetch, FetchEnded, Notice, Outcome, PendingWrite }
 import ./server {
-  Database, Event, Palette, Question, random_event, random_palette, random_question, random_table,
+  Database, Event, Palette, Question, random_event, random_palette, random_questions, random_table,
   table_names,
 }
 
@@ -52,13 +52,9 @@ type App {
 }
 
 fn App.new(seed: u64) -> App {
-  var rng = random.new(seed), questions = List<Question>()
+  var rng = random.new(seed)
   palette = random_palette(edit rng)
-  for _ in 0..6 {
-    question = random_question(edit rng, palette)
-    if questions.all(other => other.query() != question.query()) { questions.push(question) }
-  }
-
+  questions = random_questions(edit rng, palette)
   App { rng, palette, questions }
 }
 

@@ -93,7 +93,7 @@ fn passes(filter: Filter, number: Int) -> Bool {
   }
 }
 
-fn record(row: Row, fields: [Int]) -> Record {
+pub fn record(row: Row, fields: [Int]) -> Record {
   var result = Record(rungs[row[0]].1)
   for field in fields { result.set(field_names[field], rungs[row[field]].1) }
   result
@@ -135,7 +135,7 @@ pub fn Question.query(self) -> Query {
 // One table is the busier, so that runs still reach what takes many writes to the same rows.
 pub fn random_table(edit rng: Rng) -> Int { Int(rng.below(4) == 0) }
 
-pub fn random_question(edit rng: Rng, palette: Palette) -> Question {
+fn random_question(edit rng: Rng, palette: Palette) -> Question {
   Question {
     table: random_table(edit rng),
     filters: List.filled_by(rng.below(3), _ => {
@@ -149,6 +149,23 @@ pub fn random_question(edit rng: Rng, palette: Palette) -> Question {
   }
 }
 
+// Returns a few questions, some of which have the same filters in another order.
+pub fn random_questions(edit rng: Rng, palette: Palette) -> List<Question> {
+  var questions = List<Question>()
+  for at in 0..9 {
+    var question = random_question(edit rng, palette)
+    if at >= 6 and rng.choice(questions) is some(other) {
+      question.table = other.table
+      question.filters = other.filters.reversed()
+      question.is_count = not other.is_count
+    }
+
+    if questions.all(other => other.query() != question.query()) { questions.push(question) }
+  }
+
+  questions
+}
+
 // What really happened to a row, and a true but perhaps partial account of it.
 pub data Event {
   table: Int,
@@ -160,6 +177,23 @@ pub data Event {
   told_before: List<Int>?,
   told_after: List<Int>?,
   is_told_in_full: Bool = false,
+  is_unknown: Bool = false,
+  // What was passed to `rest_unchanged`, if that was called.
+  excepted: List<Int>? = none,
+}
+
+// Returns the write that an app would report if it knew that the row was there, with these old
+// values.
+pub fn Event.with_old_values(self, fields: [Int]) -> Write {
+  if @is_unknown { return @write }
+  name = table_names[@table]
+  before = record(
+    @before else panic("only a row that was there has old values"),
+    (@told_before else []) + fields,
+  )
+  new = @after else return Write.delete(name, before)
+  write = Write.update(name, before, record(new, @told_after else []))
+  write.rest_unchanged((@excepted else return write).map(field => field_names[field][..]))
 }
 
 pub fn Event.happen(self, edit database: Database) {
@@ -208,9 +242,9 @@ pub fn random_event(edit rng: Rng, palette: Palette, table: Int, database: Datab
     told_after: [],
   }
 
-  if rng.below(20) == 0 { return vague }
+  if rng.below(20) == 0 { return Event { ..vague, is_unknown: true } }
   var event = match (before, after) {
-    (none, none) => return vague
+    (none, none) => return Event { ..vague, is_unknown: true }
     (_, some(new)) if rng.below(10) == 0 => Event {
       ..vague,
       write: Write.upsert(name, record(new, told_after)),
@@ -243,6 +277,7 @@ pub fn random_event(edit rng: Rng, palette: Palette, table: Int, database: Datab
     untold = [1, 2, 3].filter(field => not (event.told_after else []).has(field))
     changed = untold.filter(field => before is some(was) and was[field] != row[field])
     event.write = event.write.rest_unchanged(changed.map(field => field_names[field][..]))
+    event.excepted = changed
   }
 
   event
