@@ -73,6 +73,10 @@ pub spec fn Change.is_known_edit(self) -> Bool {
   not (@moves.enters or @moves.leaves) and every field in @changed { @after.get(field) is not none }
 }
 
+pub fn Change.makes_no_difference(self) -> Bool {
+  not (@moves.enters or @moves.leaves) and (not @moves.stays_in or @changed.is_empty())
+}
+
 // Returns none if the write itself shows that it made no difference to the query.
 pub fn change_for(query: Query, write: Write, facts: Facts? = none) -> Change? {
   claim if is_known_outside(query, write) { result is none }

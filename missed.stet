@@ -204,7 +204,8 @@ fn joined(query: Query, first: Change, second: Change) -> Change {
 
   // Nothing follows a record's fields while it's out, so they may all be different on its return.
   if (a.stays_out or a.leaves) and b.enters {
-    return Change { moves, after: second.after, changed: query.fields }
+    changed = if first.makes_no_difference() { second.changed } else { query.fields }
+    return Change { moves, after: second.after, changed }
   }
 
   var after = second.after

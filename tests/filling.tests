@@ -303,6 +303,18 @@ test "a write that the lists show to change nothing still gives values for a lat
   expect cache.get(open().first(1)) == :rows([row(2, "Dry", 5)])
 }
 
+test "a write that the lists show to change nothing doesn't make a later one less known" {
+  list = each(open(), titles())
+  var cache = holding([(list, :rows([wash(), dry()]))])
+  slow = cache.start_fetch(done())
+  expect cache.report(becoming(titled(1, "Wash")).rest_unchanged()) == []
+  cache.forget(list)
+
+  // The record has only ever been in Done as it is now, so a reply that has it is right.
+  cache.report(finishing(1))
+  expect cache.finish_fetch(slow, :rows([task(1, "done", 10, "Wash"), fold()])) == :kept
+}
+
 // Only a row that's been pushed off a full page can leave without costing it.
 test "a page's reply catches up whether or not a write that changed nothing is taken to come first" {
   var cache = holding([(open(), :rows([wash(), dry()]))])
