@@ -3,9 +3,11 @@
 part cache_terms, proofs/holding, proofs/reporting
 
 import ./answer { Answer, Outcome }
-import ./change { Need, change_for, need_of }
-import ./facts { Facts, facts_about }
-import ./meaning { Table, is_answer, is_known_outside, is_step, says_enough, says_enough_for_reply }
+import ./change { Need, change_for, may_affect, need_of }
+import ./facts { Facts, are_right_lists, facts_about, filled, is_filled_step }
+import ./meaning {
+  Table, adds_to, is_answer, is_known_outside, is_step, says_enough, says_enough_for_reply,
+}
 import ./missed { Missed }
 import ./pending { Pending, PendingWrite }
 import ./query { Query }
@@ -258,10 +260,19 @@ pub fn Cache.cancel_fetch(edit self, fetch: Fetch) {
 // result that it patched or discarded. Report each write once, and those to one record in the order
 // that the server made them.
 pub fn Cache.report(edit self, write: Write) -> ignorable List<Notice> {
-  // Whatever really happened, a result that's still fresh is still right.
+  // Whatever really happened, a result that's still fresh is still right, if the lists were too.
   claim every query: Query, before: Table, after: Table {
-    if (old self).is_right(query, before) and is_step(query, write, before, after) {
+    if (old self).is_right(query, before)
+        and (old self).fills_truly(query, write, before)
+        and is_step(query, write, before, after) {
       @is_right(query, after)
+    }
+  }
+
+  // So if all of a table's results were right, they all still are.
+  claim every query: Query, before: Table, after: Table {
+    if (old self).is_all_right(query.table, before) and is_step(query, write, before, after) {
+      @is_all_right(query.table, after)
     }
   }
 
@@ -274,6 +285,7 @@ pub fn Cache.report(edit self, write: Write) -> ignorable List<Notice> {
   claim every query: Query, before: Table, after: Table {
     if (old self).get(query) is some(answer)
         and is_answer(query, before, answer)
+        and (old self).fills_truly(query, write, before)
         and is_step(query, write, before, after)
         and says_enough(query, answer, write, after.get(write.after.id)) {
       @get(query) is not none
@@ -295,7 +307,9 @@ pub fn Cache.report(edit self, write: Write) -> ignorable List<Notice> {
   }
 
   claim every fetch: Fetch, seen: Table, before: Table, after: Table {
-    if (old self).is_ready(fetch, seen, before) and is_step(fetch.query, write, before, after) {
+    if (old self).is_ready(fetch, seen, before)
+        and (old self).fills_truly(fetch.query, write, before)
+        and is_step(fetch.query, write, before, after) {
       @is_ready(fetch, seen, after) and @is_ready(fetch, after, after)
     }
   }
@@ -325,8 +339,10 @@ pub fn Cache.report(edit self, write: Write) -> ignorable List<Notice> {
 }
 
 fn add_to_flights(edit flights: Map<Fetch, Flight>, needs: [Need], write: Write, facts: Facts?) {
+  proved require adds_to(filled(write, facts), write), needs.size == flights.size
+  proved require every at in 0..needs.size { needs[at] == need_of(flights.key_at(at).query, write) }
   claim every fetch: Fetch {
-    has_taken_in(fetch.query, write, (old flights).get(fetch), flights.get(fetch))
+    has_taken_in(fetch.query, write, facts, (old flights).get(fetch), flights.get(fetch))
   }
 
   var at = 0
@@ -335,7 +351,7 @@ fn add_to_flights(edit flights: Map<Fetch, Flight>, needs: [Need], write: Write,
       if _rest.has(each) {
         identical(flights.get(each), (old flights).get(each))
       } else {
-        has_taken_in(each.query, write, (old flights).get(each), flights.get(each))
+        has_taken_in(each.query, write, facts, (old flights).get(each), flights.get(each))
       }
     }
 
@@ -350,10 +366,13 @@ fn apply_to_results(
   write: Write,
   facts: Facts?,
 ) -> List<Notice> {
+  proved require adds_to(filled(write, facts), write), needs.size == results.size
+  proved require every at in 0..needs.size { needs[at] == need_of(results.key_at(at), write) }
   claim every query: Query {
     has_followed(
       query,
       write,
+      facts,
       (old results).get(query),
       results.get(query),
       outcome_in(result, query),
@@ -377,6 +396,7 @@ fn apply_to_results(
         has_followed(
           each,
           write,
+          facts,
           (old results).get(each),
           results.get(each),
           outcome_in(notices, each),
@@ -384,23 +404,22 @@ fn apply_to_results(
       }
     }
 
-    if needs[at] != :outside {
-      outcome = follow(edit answer, query, write, facts)
-      if outcome != :kept { notices.push(Notice { query, outcome }) }
-    }
-
+    outcome = follow(edit answer, query, needs[at], write, facts)
+    if outcome != :kept { notices.push(Notice { query, outcome }) }
     at += 1
   }
 
   notices
 }
 
-fn follow(edit answer: Answer, query: Query, write: Write, facts: Facts?) -> Outcome {
-  claim has_followed(query, write, old answer, answer, result) by {
+fn follow(edit answer: Answer, query: Query, need: Need, write: Write, facts: Facts?) -> Outcome {
+  proved require adds_to(filled(write, facts), write), need == need_of(query, write)
+  claim has_followed(query, write, facts, old answer, answer, result) by {
     prove every before: Table, after: Table {
-      if is_answer(query, before, old answer) and is_step(query, write, before, after) {
+      if is_answer(query, before, old answer)
+          and is_filled_step(query, write, facts, before, after) {
         if result == :discarded {
-          not says_enough(query, old answer, write, after.get(write.after.id))
+          not says_enough(query, old answer, filled(write, facts), after.get(write.after.id))
         } else {
           is_answer(query, after, answer)
         }
@@ -412,6 +431,7 @@ fn follow(edit answer: Answer, query: Query, write: Write, facts: Facts?) -> Out
     }
   }
 
+  if need == :outside { return :kept }
   change = change_for(query, write, facts) else return :kept
   answer.apply(query, change)
 }

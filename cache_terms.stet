@@ -7,6 +7,18 @@ pub spec fn Cache.is_right(self, query: Query, table: Table) -> Bool {
   if @get(query) is some(answer) { is_answer(query, table, answer) }
 }
 
+// Whether that's so of every query of the table with this name.
+pub spec fn Cache.is_all_right(self, name: Text, table: Table) -> Bool {
+  every query: Query {
+    if query.table == name { @is_right(query, table) }
+  }
+}
+
+// Whether the lists that fill in a write are right, if the write is to the query's table.
+pub spec fn Cache.fills_truly(self, query: Query, write: Write, table: Table) -> Bool {
+  if write.table == query.table { are_right_lists(@results, write.table, table) }
+}
+
 // Whether a fetch is ready for a reply that was read from `seen`, when the table has become `now`.
 pub spec fn Cache.is_ready(self, fetch: Fetch, seen: Table, now: Table) -> Bool {
   @flights.get(fetch) is some(flight) and flight.missed.leads(fetch.query, seen, now)

@@ -1,9 +1,9 @@
 // What a write may have done to one record, as one query sees it.
 
-import ./facts { Clues, Facts }
+import ./facts { Clues, Facts, filled }
 import ./meaning {
-  Table, is_in, is_known_outside, is_part_of, is_true_of, looks_same, is_plain_edit, tells_end,
-  tells_start, leaves_alone,
+  Table, adds_to, is_in, is_known_outside, is_part_of, is_true_of, looks_same, is_plain_edit,
+  tells_end, tells_start, leaves_alone,
 }
 import ./query { Condition, Query }
 import ./record { Record, id_field }
@@ -73,16 +73,28 @@ pub spec fn Change.is_known_edit(self) -> Bool {
   not (@moves.enters or @moves.leaves) and every field in @changed { @after.get(field) is not none }
 }
 
+pub spec fn Change.knows_all_of(self, query: Query, write: Write) -> Bool {
+  (if tells_end(query, write) { @has_known_end(query) })
+    and (if tells_start(query, write) { @has_known_start() })
+    and (if is_plain_edit(query, write) { @is_known_edit() })
+    and every field in @changed { not leaves_alone(write, field) }
+}
+
 pub fn Change.makes_no_difference(self) -> Bool {
   not (@moves.enters or @moves.leaves) and (not @moves.stays_in or @changed.is_empty())
 }
 
 // Returns none if the write itself shows that it made no difference to the query.
 pub fn change_for(query: Query, write: Write, facts: Facts? = none) -> Change? {
+  spec whole = filled(write, facts)
+  proved require adds_to(whole, write)
   claim if is_known_outside(query, write) { result is none }
+  claim (result is not none) == may_affect(query, write)
   claim if result is some(change) { change.after.id == write.after.id }
   claim every before: Record?, after: Record? {
-    if query.table == write.table and is_true_of(write, before, after) {
+    if query.table == write.table
+        and is_true_of(write, before, after)
+        and (if facts is some(known) { known.are_true_of(before, after) }) {
       match result {
         some(change) => change.describes(query, before, after)
         none => looks_same(query, before, after)
@@ -90,13 +102,8 @@ pub fn change_for(query: Query, write: Write, facts: Facts? = none) -> Change? {
     }
   }
 
-  // Nothing that the write says is lost.
-  claim if result is some(change) {
-    (if tells_end(query, write) { change.has_known_end(query) })
-      and (if tells_start(query, write) { change.has_known_start() })
-      and (if is_plain_edit(query, write) { change.is_known_edit() })
-      and every field in change.changed { not leaves_alone(write, field) }
-  }
+  // Nothing that the write says is lost, nor any value that was filled in.
+  claim if result is some(change) { change.knows_all_of(query, whole) }
 
   moves = try moves_if_affected(query, write)
   match facts {
@@ -109,6 +116,8 @@ pub fn change_for(query: Query, write: Write, facts: Facts? = none) -> Change? {
 pub type Need = outside | nothing | old_values
 
 pub fn need_of(query: Query, write: Write) -> Need {
+  claim if result == :outside { not may_affect(query, write) }
+
   may_be_in = query.table == write.table
     and (could_start_in(query, write, Clues()) or could_end_in(query, write, Clues()))
   if not may_be_in { return :outside }
@@ -160,7 +169,9 @@ fn change_from(query: Query, write: Write, moves: Moves) -> Change {
 
 fn moves_for(query: Query, write: Write, clues: Clues) -> Moves {
   claim every before: Record?, after: Record? {
-    if is_true_of(write, before, after) { result.allows(is_in(query, before), is_in(query, after)) }
+    if is_true_of(write, before, after) and clues.are_true_of(before) {
+      result.allows(is_in(query, before), is_in(query, after))
+    }
   }
 
   conditions = query.conditions

@@ -33,8 +33,10 @@ spec fn kind_of(value: Value) -> Kind {
 }
 
 // Whether the record exists and meets all of the query's conditions.
-pub spec fn is_in(query: Query, record: Record?) -> Bool {
-  record is some(real) and every each in query.conditions { meets(real.value(each.field), each) }
+pub spec fn is_in(query: Query, record: Record?) -> Bool { meets_all(query.conditions, record) }
+
+pub spec fn meets_all(conditions: [Condition], record: Record?) -> Bool {
+  record is some(real) and every each in conditions { meets(real.value(each.field), each) }
 }
 
 pub spec fn agree_on(fields: [Text], a: Record, b: Record) -> Bool {
@@ -66,6 +68,18 @@ pub spec fn is_true_of(write: Write, before: Record?, after: Record?) -> Bool {
       every field: Text {
         if says_unchanged(write, field) { was.value(field) == new.value(field) }
       }
+    }
+}
+
+// Whether one write says just what another does, but perhaps more of how the record was before.
+pub spec fn adds_to(fuller: Write, write: Write) -> Bool {
+  fuller.table == write.table
+    and (fuller.existed == write.existed or (write.existed is none and fuller.existed == true))
+    and fuller.exists == write.exists
+    and identical(fuller.after, write.after)
+    and fuller.also_changed == write.also_changed
+    and every field: Text {
+      write.before.get(field) is none or fuller.before.get(field) == write.before.get(field)
     }
 }
 

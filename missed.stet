@@ -7,8 +7,8 @@ part proofs/catching_up
 
 import ./answer { Answer, Outcome }
 import ./change { Change, Moves, change_for, may_affect }
-import ./facts { Facts }
-import ./meaning { Table, is_answer, is_known_outside, is_step, looks_same, says_enough_for_reply }
+import ./facts { Facts, filled, is_filled_step }
+import ./meaning { Table, adds_to, is_answer, is_known_outside, looks_same, says_enough_for_reply }
 import ./query { Query }
 import ./record { Record }
 import ./value { Value }
@@ -57,12 +57,19 @@ pub fn Missed.new() -> Missed {
 }
 
 pub fn Missed.add(edit self, query: Query, write: Write, facts: Facts? = none) {
-  claim if is_known_outside(query, write) { identical(self, old self) }
+  proved require adds_to(filled(write, facts), write)
+  claim if is_known_outside(query, write) or not may_affect(query, write) {
+    identical(self, old self)
+  }
+
   claim @has_gap == old @has_gap
-  claim if (old self).is_known(query) and says_enough_for_reply(query, write) { @is_known(query) }
+  claim if (old self).is_known(query) and says_enough_for_reply(query, filled(write, facts)) {
+    @is_known(query)
+  }
 
   claim every seen: Table, before: Table, after: Table {
-    if (old self).leads(query, seen, before) and is_step(query, write, before, after) {
+    if (old self).leads(query, seen, before)
+        and is_filled_step(query, write, facts, before, after) {
       @leads(query, seen, after)
     }
   }
@@ -113,6 +120,9 @@ pub fn Missed.catch_up(self, query: Query, edit reply: Answer) -> Outcome {
 
 // Returns the same changes, with these records' first.
 fn Missed.in_order(self, order: Set<Value>) -> Missed {
+  claim result.has_gap == @has_gap
+  claim every id: Value { identical(result.changes.get(id), @changes.get(id)) }
+
   var changes = Map<Value, Change>()
   for id in order {
     if @changes.get(id) is some(change) { changes[id] = change }

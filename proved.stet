@@ -31,7 +31,7 @@ pub fn fetch_among_writes(
     and every write in writes { says_enough_for_reply(query, write) }
 
   require arrival <= writes.size
-  proved require is_history(query, writes, tables), cache.is_right(query, tables[0])
+  proved require is_history(query, writes, tables), cache.is_all_right(query.table, tables[0])
   proved require any moment in 0..=arrival { is_answer(query, tables[moment], reply) }
   claim succeeds and cache.is_right(query, tables[writes.size])
 
@@ -40,12 +40,13 @@ pub fn fetch_among_writes(
 
   fetch = cache.start_fetch(query)
   for at in 0..arrival {
-    invariant cache.is_right(query, tables[at])
+    invariant cache.is_all_right(query.table, tables[at])
     invariant every moment in 0..=at { cache.is_ready(fetch, tables[moment], tables[at]) }
     invariant if ends_fresh {
       cache.knows_what_was_missed(fetch) and cache.has_nothing_pending(query.table)
     }
 
+    prove cache.fills_truly(query, writes[at], tables[at])
     cache.report(writes[at])
     prove cache.is_ready(fetch, tables[0], tables[at + 1])
   }
@@ -53,8 +54,9 @@ pub fn fetch_among_writes(
   _ = cache.finish_fetch(fetch, reply)
   for at in arrival..writes.size {
     invariant if ends_fresh { cache.get(query) is not none }
-    invariant cache.is_right(query, tables[at])
+    invariant cache.is_all_right(query.table, tables[at])
 
+    prove cache.fills_truly(query, writes[at], tables[at])
     cache.report(writes[at])
   }
 }
@@ -175,7 +177,7 @@ pub spec data Truth {
 // By the moment `reported_by`, every write that the server had made to `table` has been reported.
 pub spec data Reading { table: Table, reported_by: Int }
 
-// What README.md says that an app has to ensure, for one query.
+// What README.md says that an app has to ensure, for the queries of one query's table.
 spec fn is_fair(query: Query, calls: [Call], truth: Truth) -> Bool {
   truth.tables.size == calls.size + 1
     and truth.readings.size == calls.size
@@ -191,8 +193,8 @@ spec fn is_fair_at(at: Int, query: Query, calls: [Call], truth: Truth) -> Bool {
     :discard_table(table) => table == query.table or identical(before, after)
     :discard_all => true
     :finish_fetch(start, reply) => identical(before, after)
-      and if calls.get(start) == :start_fetch(query) {
-        was_read(reply, start, query, truth) and is_announced(start, at, query, calls, truth)
+      and if calls.get(start) is some(:start_fetch(asked)) and asked.table == query.table {
+        was_read(reply, start, asked, truth) and is_announced(start, at, query, calls, truth)
       }
     else => identical(before, after)
   }
@@ -263,7 +265,7 @@ fn App.make_call(edit self, at: Size, query: Query, calls: [Call], truth: ProofO
   claim @has_handles(at + 1, query, calls)
   claim @has_ready_fetches(at + 1, query, truth)
   claim @has_fair_replies(at + 1, query, calls, truth)
-  claim truth.tables.get(at + 1) is some(now) and @cache.is_right(query, now)
+  claim truth.tables.get(at + 1) is some(now) and @cache.is_all_right(query.table, now)
 
   match calls[at] {
     :start_fetch(asked) => @fetches[at] = @cache.start_fetch(asked)
@@ -273,7 +275,18 @@ fn App.make_call(edit self, at: Size, query: Query, calls: [Call], truth: ProofO
     }
     :cancel_fetch(start) => if @fetches.get(start) is some(fetch) { @cache.cancel_fetch(fetch) }
     :forget(asked) => @cache.forget(asked)
-    :report(write) => @cache.report(write)
+    :report(write) => {
+      spec earlier = self
+      @cache.report(write)
+      prove @has_ready_fetches(at + 1, query, truth) by {
+        prove every fetch: Fetch {
+          if fetch.query.table == query.table {
+            earlier.cache.fills_truly(fetch.query, write, truth.tables[at])
+              and is_step(fetch.query, write, truth.tables[at], truth.tables[at + 1])
+          }
+        }
+      }
+    }
     :start_write(table) => @writes[at] = @cache.start_write(table)
     :finish_write(start) => if @writes.get(start) is some(write) {
       proof due_replies_are_good(self, start, at, query, calls, truth)

@@ -11,6 +11,7 @@ spec fn outcome_in(notices: [Notice], query: Query) -> Outcome {
 spec fn has_followed(
   query: Query,
   write: Write,
+  facts: Facts?,
   earlier: Answer?,
   later: Answer?,
   outcome: Outcome,
@@ -18,11 +19,11 @@ spec fn has_followed(
   first = earlier else return later is none and outcome == :kept
   second = later else return false
   (outcome == :patched or identical(first, second))
-    and (if is_known_outside(query, write) { outcome == :kept })
+    and (if is_known_outside(query, write) or not may_affect(query, write) { outcome == :kept })
     and every before: Table, after: Table {
-      if is_answer(query, before, first) and is_step(query, write, before, after) {
+      if is_answer(query, before, first) and is_filled_step(query, write, facts, before, after) {
         if outcome == :discarded {
-          not says_enough(query, first, write, after.get(write.after.id))
+          not says_enough(query, first, filled(write, facts), after.get(write.after.id))
         } else {
           is_answer(query, after, second)
         }
@@ -31,17 +32,26 @@ spec fn has_followed(
 }
 
 // Whether a fetch, if it's under way, has added a write to those that it missed.
-spec fn has_taken_in(query: Query, write: Write, earlier: Flight?, later: Flight?) -> Bool {
+spec fn has_taken_in(
+  query: Query,
+  write: Write,
+  facts: Facts?,
+  earlier: Flight?,
+  later: Flight?,
+) -> Bool {
   first = earlier else return later is none
   second = later else return false
   identical(second.held, first.held)
     and second.missed.has_gap == first.missed.has_gap
-    and (if first.missed.is_known(query) and says_enough_for_reply(query, write) {
+    and (if first.missed.is_known(query) and says_enough_for_reply(query, filled(write, facts)) {
       second.missed.is_known(query)
     })
-    and (if is_known_outside(query, write) { identical(first, second) })
+    and (if is_known_outside(query, write) or not may_affect(query, write) {
+      identical(first, second)
+    })
     and every seen: Table, before: Table, after: Table {
-      if first.missed.leads(query, seen, before) and is_step(query, write, before, after) {
+      if first.missed.leads(query, seen, before)
+          and is_filled_step(query, write, facts, before, after) {
         second.missed.leads(query, seen, after)
       }
     }

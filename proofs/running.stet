@@ -7,7 +7,7 @@ spec fn App.is_sound(self, at: Int, query: Query, calls: [Call], truth: Truth) -
     and @has_ready_fetches(at, query, truth)
     and @has_fair_replies(at, query, calls, truth)
     and truth.tables.get(at) is some(now)
-    and @cache.is_right(query, now)
+    and @cache.is_all_right(query.table, now)
 }
 
 // The app has every fetch that's under way and every unfinished write, each under one position.
@@ -43,7 +43,7 @@ spec fn App.has_handles(self, at: Int, query: Query, calls: [Call]) -> Bool {
 spec fn App.has_ready_fetches(self, at: Int, query: Query, truth: Truth) -> Bool {
   every start: Int, moment: Int {
     if @fetches.get(start) is some(fetch)
-        and fetch.query == query
+        and fetch.query.table == query.table
         and @cache.is_under_way(fetch)
         and start <= moment <= at {
       truth.tables.get(moment) is some(seen)
@@ -57,9 +57,9 @@ spec fn App.has_ready_fetches(self, at: Int, query: Query, truth: Truth) -> Bool
 spec fn App.has_fair_replies(self, at: Int, query: Query, calls: [Call], truth: Truth) -> Bool {
   every start: Int {
     if @fetches.get(start) is some(fetch)
-        and fetch.query == query
+        and fetch.query.table == query.table
         and @cache.held_reply(fetch) is some(reply) {
-      was_read(reply, start, query, truth)
+      was_read(reply, start, fetch.query, truth)
         and truth.readings.get(start) is some(reading)
         and (reading.reported_by <= at or any sent in 0..at {
           is_unfinished(sent, reading.reported_by, query, calls)
@@ -74,7 +74,7 @@ spec fn App.has_fair_replies(self, at: Int, query: Query, calls: [Call], truth: 
 proof fn reading_is_ready(app: App, start: Int, at: Int, query: Query, truth: Truth) {
   require app.has_ready_fetches(at, query, truth)
   claim if app.fetches.get(start) is some(fetch)
-      and fetch.query == query
+      and fetch.query.table == query.table
       and app.cache.is_under_way(fetch)
       and truth.readings.get(start) is some(reading)
       and reading.reported_by <= at
@@ -97,7 +97,7 @@ proof fn due_replies_are_good(
     calls.get(at) is some(:finish_write(start)) and start == sent
   claim every fetch: Fetch {
     if app.writes.get(sent) is some(write)
-        and fetch.query == query
+        and fetch.query.table == query.table
         and app.cache.waits_only_for(fetch, write)
         and truth.tables.get(at) is some(now) {
       app.cache.holds_good_reply(fetch, now)
@@ -107,7 +107,7 @@ proof fn due_replies_are_good(
   prove every start: Int {
     if app.fetches.get(start) is some(fetch)
         and app.writes.get(sent) is some(write)
-        and fetch.query == query
+        and fetch.query.table == query.table
         and app.cache.waits_only_for(fetch, write)
         and truth.tables.get(at) is some(now) {
       app.cache.holds_good_reply(fetch, now)
