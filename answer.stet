@@ -28,10 +28,40 @@ spec fn can_patch(rows: [Record], query: Query, change: Change, now: Record?) ->
         and every key in query.order { not change.changed.has(key.field) }))
 }
 
+// Whether `apply` leaves the answer fresh.
+internal spec fn Answer.survives(self, query: Query, change: Change) -> Bool {
+  moves = change.moves
+  match self {
+    :count(count) => if moves.enters or moves.leaves {
+      not (moves.stays_out or moves.stays_in)
+        and moves.enters != moves.leaves
+        and if moves.enters { count < Size.largest() } else { count > 0 }
+    } else {
+      moves.stays_out or moves.stays_in
+    }
+    :rows(rows) =>
+      patch_for(rows, query, change) returns _ and patch_for(rows, query, change) is not :discard
+  }
+}
+
+// Whether it survives a true change that says less than this one. None stands for no difference.
+internal spec fn Answer.survives_less(
+  self,
+  query: Query,
+  change: Change,
+  vaguer: Change?,
+  before: Table,
+  after: Table,
+) -> Bool {
+  other = vaguer else return change.makes_no_difference()
+  change.narrows(other) and other.leads(query, before, after) and @survives(query, other)
+}
+
 // Patches the answer if it's certain what the query now returns. If the outcome is :discarded, the
 // answer mustn't be used again.
 internal fn Answer.apply(edit self, query: Query, change: Change) -> Outcome {
   claim if result != :patched { identical(self, old self) }
+  claim (result != :discarded) == (old self).survives(query, change)
   claim every before: Table, after: Table {
     if is_answer(query, before, old self) and change.leads(query, before, after) {
       result == :discarded or is_answer(query, after, self)
@@ -46,6 +76,17 @@ internal fn Answer.apply(edit self, query: Query, change: Change) -> Outcome {
         and (old self).can_follow(query, change, after.get(change.after.id)) {
       result != :discarded
     }
+  }
+
+  // Knowing more never costs a refetch.
+  claim every vaguer: Change?, before: Table, after: Table {
+    if is_answer(query, before, old self)
+        and change.leads(query, before, after)
+        and (old self).survives_less(query, change, vaguer, before, after) {
+      result != :discarded
+    }
+  } by {
+    more_is_no_worse(old self, query, change, vaguer, before, after)
   }
 
   match edit self {

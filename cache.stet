@@ -3,10 +3,13 @@
 part cache_terms, proofs/holding, proofs/reporting
 
 import ./answer { Answer, Outcome }
-import ./change { Need, change_for, may_affect, need_of }
+import ./change {
+  Need, change_for, change_narrows, gives_old_values, knows_as_much, may_affect, need_of,
+}
 import ./facts { Facts, are_right_lists, facts_about, filled, is_filled_step }
 import ./meaning {
-  Table, adds_to, is_answer, is_known_outside, is_step, says_enough, says_enough_for_reply,
+  Table, adds_to, gives_value, row_for, is_answer, is_known_outside, is_step, says_enough,
+  says_enough_for_reply,
 }
 import ./missed { Missed }
 import ./pending { Pending, PendingWrite }
@@ -292,6 +295,12 @@ pub fn Cache.report(edit self, write: Write) -> ignorable List<Notice> {
     }
   }
 
+  // It's also still fresh if it would have been with nothing filled in, whether the app gave the
+  // write as it did, or with any of the old values that the lists show.
+  claim every query: Query, by_hand: Write, before: Table, after: Table {
+    if (old self).survives_by_hand(query, write, by_hand, before, after) { @get(query) is not none }
+  }
+
   // No result changes without a notice.
   claim every query: Query {
     identical(@get(query), (old self).get(query)) or result.has(Notice {
@@ -331,6 +340,18 @@ pub fn Cache.report(edit self, write: Write) -> ignorable List<Notice> {
   result_needs = @results.map((query, _) => need_of(query, write))
   needs_facts = flight_needs.has(:old_values) or result_needs.has(:old_values)
   facts = if needs_facts { facts_about(write, @results) } else { none }
+  prove every query: Query, by_hand: Write, before: Table, after: Table {
+    if (old self).survives_by_hand(query, write, by_hand, before, after) {
+      not may_affect(query, write)
+        or (@get(query) is some(answer) and not is_lost(answer, query, write, facts))
+    }
+  } by {
+    if may_affect(query, write) {
+      prove is_filled_step(query, write, facts, before, after)
+      prove facts is not none or gives_old_values(query, write)
+      hand_knows_no_more(self, query, write, facts, by_hand)
+    }
+  }
 
   add_to_flights(edit @flights, flight_needs, write, facts)
   notices = apply_to_results(edit @results, result_needs, write, facts)
@@ -433,7 +454,22 @@ fn follow(edit answer: Answer, query: Query, need: Need, write: Write, facts: Fa
 
   if need == :outside { return :kept }
   change = change_for(query, write, facts) else return :kept
-  answer.apply(query, change)
+  outcome = answer.apply(query, change)
+  prove every other: Write, before: Table, after: Table {
+    if is_answer(query, before, old answer)
+        and is_filled_step(query, write, facts, before, after)
+        and is_step(query, other, before, after)
+        and knows_as_much(query, filled(write, facts), other)
+        and survives_unfilled(old answer, query, other) {
+      outcome != :discarded
+    }
+  } by {
+    change_narrows(query, write, facts, other)
+    prove change.leads(query, before, after)
+    prove (old answer).survives_less(query, change, change_for(query, other), before, after)
+  }
+
+  outcome
 }
 
 fn remove_discarded(edit results: Map<Query, Answer>, notices: [Notice]) {

@@ -19,6 +19,50 @@ pub spec fn Cache.fills_truly(self, query: Query, write: Write, table: Table) ->
   if write.table == query.table { are_right_lists(@results, write.table, table) }
 }
 
+// Whether `fuller` is the write with any of the old values that the fresh lists show, or none of
+// them. If a list has the record, it may also say that the record was there.
+pub spec fn Cache.could_fill(self, write: Write, fuller: Write) -> Bool {
+  id = write.after.id
+  adds_to(fuller, write)
+    and (fuller.existed == write.existed or any list: Query {
+      list.table == write.table and row_for(id, @get(list)) is not none
+    })
+    and every field: Text {
+      if fuller.before.get(field) is some(value) {
+        write.before.get(field) == value or any list: Query {
+          list.table == write.table
+            and row_for(id, @get(list)) is some(row)
+            and gives_value(list, row, field, value)
+        }
+      }
+    }
+}
+
+// Whether a result stays fresh after a write when nothing is filled in.
+pub spec fn survives_unfilled(answer: Answer, query: Query, write: Write) -> Bool {
+  change_for(query, write) returns _
+    and if change_for(query, write) is some(change) { answer.survives(query, change) }
+}
+
+// Whether the query's result would stay fresh if nothing were filled in, and the app gave `by_hand`
+// in place of the write. The write is true, and the table's results are right.
+pub spec fn Cache.survives_by_hand(
+  self,
+  query: Query,
+  write: Write,
+  by_hand: Write,
+  before: Table,
+  after: Table,
+) -> Bool {
+  query.table == write.table
+    and @is_all_right(write.table, before)
+    and is_step(query, write, before, after)
+    and @could_fill(write, by_hand)
+    and is_step(query, by_hand, before, after)
+    and @get(query) is some(answer)
+    and survives_unfilled(answer, query, by_hand)
+}
+
 // Whether a fetch is ready for a reply that was read from `seen`, when the table has become `now`.
 pub spec fn Cache.is_ready(self, fetch: Fetch, seen: Table, now: Table) -> Bool {
   @flights.get(fetch) is some(flight) and flight.missed.leads(fetch.query, seen, now)

@@ -1,5 +1,7 @@
 // What a write may have done to one record, as one query sees it.
 
+part proofs/narrowing
+
 import ./facts { Clues, Facts, filled }
 import ./meaning {
   Table, adds_to, is_in, is_known_outside, is_part_of, is_true_of, looks_same, is_plain_edit,
@@ -21,6 +23,13 @@ pub spec fn Moves.allows(self, was_in: Bool, ends_in: Bool) -> Bool {
     (true, false) => @leaves
     (true, true) => @stays_in
   }
+}
+
+pub spec fn Moves.narrows(self, other: Moves) -> Bool {
+  (if @stays_out { other.stays_out })
+    and (if @enters { other.enters })
+    and (if @leaves { other.leaves })
+    and if @stays_in { other.stays_in }
 }
 
 pub data Change {
@@ -80,6 +89,16 @@ pub spec fn Change.knows_all_of(self, query: Query, write: Write) -> Bool {
     and every field in @changed { not leaves_alone(write, field) }
 }
 
+// Whether a change says all that another does.
+pub spec fn Change.narrows(self, other: Change) -> Bool {
+  @moves.narrows(other.moves)
+    and @after.id == other.after.id
+    and (every field in @changed { other.changed.has(field) })
+    and every field: Text {
+      other.after.get(field) is none or @after.get(field) == other.after.get(field)
+    }
+}
+
 pub fn Change.makes_no_difference(self) -> Bool {
   not (@moves.enters or @moves.leaves) and (not @moves.stays_in or @changed.is_empty())
 }
@@ -117,6 +136,9 @@ pub type Need = outside | nothing | old_values
 
 pub fn need_of(query: Query, write: Write) -> Need {
   claim if result == :outside { not may_affect(query, write) }
+  claim if result != :old_values {
+    gives_old_values(query, write) or not may_affect(query, write)
+  }
 
   may_be_in = query.table == write.table
     and (could_start_in(query, write, Clues()) or could_end_in(query, write, Clues()))
@@ -128,7 +150,7 @@ pub fn need_of(query: Query, write: Write) -> Need {
   }
 }
 
-fn gives_old_values(query: Query, write: Write) -> Bool {
+pub fn gives_old_values(query: Query, write: Write) -> Bool {
   write.existed == false
     or (write.existed == true
       and write.before.has_all(query.fields)
@@ -147,6 +169,14 @@ fn moves_if_affected(query: Query, write: Write) -> Moves? {
 }
 
 fn change_from(query: Query, write: Write, moves: Moves) -> Change {
+  claim result.moves == moves and result.after.id == write.after.id
+  claim every field: Text {
+    result.changed.has(field) == (query.fields.has(field) and not write.keeps(field))
+      and (field == id_field
+        or result.after.get(field)
+          == if query.fields.has(field) { write.value_after(field) } else { none })
+  }
+
   var after = Record(write.after.id)
   for at, field in query.fields {
     invariant every each in query.fields[..at] {

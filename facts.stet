@@ -1,7 +1,7 @@
 // Fills in a write with what the fresh lists show of how its record was before it.
 
 import ./answer { Answer }
-import ./meaning { Table, adds_to, is_in, is_list, is_step, is_true_of, meets, meets_all }
+import ./meaning { Table, adds_to, is_in, is_list, is_step, is_true_of, meets, meets_all, row_for }
 import ./query { Condition, Query }
 import ./record { Record }
 import ./value { Value }
@@ -54,6 +54,18 @@ pub spec fn is_filled_step(
     }
 }
 
+// Whether the facts have all the old values that a result shows.
+pub spec fn Facts.have_values_of(self, query: Query, answer: Answer?) -> Bool {
+  row = row_for(@write.after.id, answer) else return true
+  @write.existed == true
+    and (every field in query.fields {
+      row.get(field) is none or @write.before.get(field) == row.get(field)
+    })
+    and every each in query.conditions {
+      if each.comparison == :equal { @write.before.get(each.field) == each.operand }
+    }
+}
+
 // Whether each list of the named table is what its query returns.
 pub spec fn are_right_lists(results: Map<Query, Answer>, name: Text, table: Table) -> Bool {
   every query: Query {
@@ -96,12 +108,24 @@ pub fn facts_about(write: Write, results: Map<Query, Answer>) -> Facts? {
     }
   }
 
+  claim every query: Query {
+    if result is some(known) and query.table == write.table {
+      known.have_values_of(query, results.get(query))
+    }
+  }
+
   // An inserted record has no old values, so a list that has it disagrees with the write.
   if write.existed == false { return none }
 
   var facts = Facts { write }
   for query, answer in results {
     invariant adds_to(facts.write, write)
+    invariant every each: Query {
+      if each.table == write.table and not _rest.has(each) {
+        facts.have_values_of(each, results.get(each))
+      }
+    }
+
     invariant every before: Table, after: Record? {
       if are_right_lists(results, write.table, before)
           and is_true_of(write, before.get(write.after.id), after) {
@@ -122,6 +146,7 @@ fn Facts.add_list(edit self, query: Query, rows: [Record]) -> Bool {
   spec id = (old @write).after.id
   proved require @write.existed != false
   claim adds_to(@write, old @write)
+  claim if result { @have_values_of(query, :rows(rows)) }
   claim every before: Table, after: Record? {
     if is_list(query, before, rows) and (old self).are_true_of(before.get(id), after) {
       result and @are_true_of(before.get(id), after)
@@ -135,7 +160,11 @@ fn Facts.add_list(edit self, query: Query, rows: [Record]) -> Bool {
   }
 
   @write.existed = true
-  for field in query.fields {
+  for at, field in query.fields {
+    invariant every each in query.fields[..at] {
+      row.get(each) is none or @write.before.get(each) == row.get(each)
+    }
+
     invariant adds_to(@write, old @write) and @write.existed == true
     invariant every before: Table, after: Record? {
       if is_list(query, before, rows) and (old self).are_true_of(before.get(id), after) {
@@ -146,7 +175,15 @@ fn Facts.add_list(edit self, query: Query, rows: [Record]) -> Bool {
     if row.get(field) is some(value) and not @add_value(field, value) { return false }
   }
 
-  for each in query.conditions {
+  for at, each in query.conditions {
+    invariant every field in query.fields {
+      row.get(field) is none or @write.before.get(field) == row.get(field)
+    }
+
+    invariant every earlier in query.conditions[..at] {
+      if earlier.comparison == :equal { @write.before.get(earlier.field) == earlier.operand }
+    }
+
     invariant adds_to(@write, old @write) and @write.existed == true
     invariant every before: Table, after: Record? {
       if is_list(query, before, rows) and (old self).are_true_of(before.get(id), after) {

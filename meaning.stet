@@ -83,6 +83,18 @@ pub spec fn adds_to(fuller: Write, write: Write) -> Bool {
     }
 }
 
+// The row that a result has for a record, if it's a list.
+pub spec fn row_for(id: Value, answer: Answer?) -> Record? {
+  some(:rows(rows)) = answer else return none
+  rows.first_where(row => row.id == id)
+}
+
+// Whether a list's row, or one of its equality conditions, gives a field this value.
+pub spec fn gives_value(query: Query, row: Record, field: Text, value: Value) -> Bool {
+  (query.fields.has(field) and row.get(field) == value)
+    or query.conditions.has(Condition { field, comparison: :equal, operand: value })
+}
+
 // Whether a write is to another table, or shows that its record was outside the query on both
 // sides.
 pub spec fn is_known_outside(query: Query, write: Write) -> Bool {

@@ -166,3 +166,71 @@ proof fn patch_is_found(rows: [Record], query: Query, change: Change, before: Ta
     }
   }
 }
+
+// An answer that survives a change survives any true one that says more.
+pub proof fn more_is_no_worse(
+  answer: Answer,
+  query: Query,
+  change: Change,
+  vaguer: Change?,
+  before: Table,
+  after: Table,
+) {
+  require is_answer(query, before, answer), change.leads(query, before, after)
+  require answer.survives_less(query, change, vaguer, before, after)
+  claim if (if answer is :rows(rows) { patch_for(rows, query, change) returns _ }) {
+    answer.survives(query, change)
+  }
+
+  if answer is :rows(rows) and rows.last() is some(last) {
+    if rows.find_where(row => row.id == change.after.id) is some(at) {
+      listed_is_no_worse(
+        rows,
+        at,
+        query,
+        change,
+        vaguer,
+        before.get(change.after.id),
+        after.get(change.after.id),
+      )
+    } else if vaguer is some(other) {
+      meaning.only_keys_matter(query.order, change.after, other.after, last)
+    }
+  }
+}
+
+proof fn listed_is_no_worse(
+  rows: [Record],
+  at: Size,
+  query: Query,
+  change: Change,
+  vaguer: Change?,
+  was: Record?,
+  now: Record?,
+) {
+  require at < rows.size, is_in_order(query.order, rows), is_row(query, rows[at], was)
+  require change.describes(query, was, now)
+  require match vaguer {
+    some(other) => change.narrows(other)
+      and other.describes(query, was, now)
+      and patch_for_listed(rows, at, query, other) returns _
+      and patch_for_listed(rows, at, query, other) is not :discard
+    none => change.makes_no_difference()
+  }
+
+  claim if patch_for_listed(rows, at, query, change) returns patch { patch is not :discard }
+
+  last = rows[rows.size - 1]
+  meaning.is_asymmetric(query.order, rows[at], last)
+  if change.moves.stays_in
+      and now is some(real)
+      and patched_row(rows[at], change) returns some(row) {
+    prove row.get(record.id_field) == change.after.id
+    meaning.only_keys_matter(query.order, row, real, last)
+    meaning.only_keys_matter(query.order, rows[at], real, last)
+    if vaguer is some(other) and patched_row(rows[at], other) returns some(other_row) {
+      prove other_row.get(record.id_field) == change.after.id
+      meaning.only_keys_matter(query.order, other_row, real, last)
+    }
+  }
+}

@@ -20,6 +20,7 @@ spec fn has_followed(
   second = later else return false
   (outcome == :patched or identical(first, second))
     and (if is_known_outside(query, write) or not may_affect(query, write) { outcome == :kept })
+    and (if outcome == :discarded { is_lost(first, query, write, facts) })
     and every before: Table, after: Table {
       if is_answer(query, before, first) and is_filled_step(query, write, facts, before, after) {
         if outcome == :discarded {
@@ -29,6 +30,19 @@ spec fn has_followed(
         }
       }
     }
+}
+
+// Whether no true write that says as much or less would leave the answer fresh, taken as it is.
+spec fn is_lost(answer: Answer, query: Query, write: Write, facts: Facts?) -> Bool {
+  opaque
+  every other: Write, before: Table, after: Table {
+    if is_answer(query, before, answer)
+        and is_filled_step(query, write, facts, before, after)
+        and is_step(query, other, before, after)
+        and knows_as_much(query, filled(write, facts), other) {
+      not survives_unfilled(answer, query, other)
+    }
+  }
 }
 
 // Whether a fetch, if it's under way, has added a write to those that it missed.
@@ -55,4 +69,26 @@ spec fn has_taken_in(
         second.missed.leads(query, seen, after)
       }
     }
+}
+
+// Nothing that the app could read from the lists is missing from a write that was filled in.
+proof fn hand_knows_no_more(
+  cache: Cache,
+  query: Query,
+  write: Write,
+  facts: Facts?,
+  by_hand: Write,
+) {
+  require cache.could_fill(write, by_hand), adds_to(filled(write, facts), write)
+  require match facts {
+    some(known) => every list: Query {
+      if list.table == write.table { known.have_values_of(list, cache.get(list)) }
+    }
+    none => gives_old_values(query, write)
+      and (write.existed == true or every list: Query {
+        if list.table == write.table { row_for(write.after.id, cache.get(list)) is none }
+      })
+  }
+
+  claim knows_as_much(query, filled(write, facts), by_hand)
 }

@@ -8,6 +8,12 @@ pub proof fn is_transitive(order: [SortKey], a: Record, b: Record, c: Record) {
   if order.size > 0 { is_transitive(order[1..], a, b, c) }
 }
 
+pub proof fn is_asymmetric(order: [SortKey], a: Record, b: Record) {
+  claim not (comes_before(order, a, b) and comes_before(order, b, a))
+
+  if order.size > 0 { is_asymmetric(order[1..], a, b) }
+}
+
 pub proof fn is_total(order: [SortKey], a: Record, b: Record) {
   claim a.id == b.id or comes_before(order, a, b) or comes_before(order, b, a)
 

@@ -1,0 +1,47 @@
+// The proof that the more is known of how a record was, the less a change leaves open.
+
+part of change
+
+// Whether a write knows all that another does of the fields that the query tests and uses.
+pub spec fn knows_as_much(query: Query, write: Write, other: Write) -> Bool {
+  write.table == other.table
+    and (write.existed == other.existed or (other.existed is none and write.existed == true))
+    and write.exists == other.exists
+    and identical(write.after, other.after)
+    and write.also_changed == other.also_changed
+    and (every field in query.fields { knows_field(field, write, other) })
+    and every each in query.conditions { knows_field(each.field, write, other) }
+}
+
+spec fn knows_field(field: Text, write: Write, other: Write) -> Bool {
+  other.before.get(field) is none or write.before.get(field) == other.before.get(field)
+}
+
+proof fn moves_narrow(query: Query, write: Write, clues: Clues, other: Write) {
+  require knows_as_much(query, write, other)
+  claim moves_for(query, write, clues).narrows(moves_for(query, other, Clues()))
+}
+
+pub proof fn change_narrows(query: Query, write: Write, facts: Facts?, other: Write) {
+  require adds_to(filled(write, facts), write), knows_as_much(query, filled(write, facts), other)
+  claim if change_for(query, write, facts) is some(change) {
+    match change_for(query, other) {
+      some(vaguer) => change.narrows(vaguer)
+      none => change.makes_no_difference()
+    }
+  }
+
+  moves_narrow(
+    query,
+    filled(write, facts),
+    if facts is some(known) { known.clues } else { Clues() },
+    other,
+  )
+
+  whole = filled(write, facts)
+  prove whole.after.id == other.after.id
+  prove every field in query.fields {
+    (if other.keeps(field) { whole.keeps(field) })
+      and (other.value_after(field) is none or whole.value_after(field) == other.value_after(field))
+  }
+}
