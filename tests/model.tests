@@ -269,3 +269,31 @@ test "a long run reaches every outcome many times" {
 
   expect seen.size == 16 and seen.all((_, times) => times >= 200)
 }
+
+// Each reply and each write is true of one of two databases that have nothing to do with each
+// other.
+test "lists and writes that contradict each other never crash, and each change has a notice" (
+  seed: u64,
+) {
+  var app = App(seed)
+  var databases: List<Database> = [Map(), Map()]
+  var fetches = List<(Question, Fetch)>()
+  for _ in 0..100 {
+    question = app.questions[app.rng.below(app.questions.size)]
+    fetches.push((question, app.cache.start_fetch(question.query())))
+    edit database = databases[app.rng.below(2)]
+    if fetches.size > 3 {
+      (asked, fetch) = fetches.remove(app.rng.below(fetches.size))
+      _ = app.cache.finish_fetch(fetch, asked.answer(database))
+    }
+
+    event = random_event(edit app.rng, app.palette, question.table, database)
+    event.happen(edit database)
+    earlier = copy app.cache
+    notices = app.cache.report(event.write)
+    for query in app.questions.map(each => each.query()) {
+      expect notices.count(notice => notice.query == query)
+        == Int(app.cache.get(query) != earlier.get(query))
+    }
+  }
+}
