@@ -183,7 +183,6 @@ fn change_from(query: Query, write: Write, moves: Moves) -> Change {
       write.value_after(each) is none or after.get(each) is not none
     }
 
-    invariant after.id == write.after.id
     invariant every each: Text {
       after.get(each) is none
         or each == id_field

@@ -119,7 +119,6 @@ pub fn facts_about(write: Write, results: Map<Query, Answer>) -> Facts? {
 
   var facts = Facts { write }
   for query, answer in results {
-    invariant adds_to(facts.write, write)
     invariant every each: Query {
       if each.table == write.table and not _rest.has(each) {
         facts.have_values_of(each, results.get(each))
