@@ -31,12 +31,12 @@ None.
 - A list at its limit is discarded when a row leaves it or moves past its end.
 - Writes are trusted, and a wrong `before` value can go unnoticed. Only some that contradict a result
   discard it, such as an insert of a matching row that it already lists.
-- A write is filled in from its table's fresh lists, as they stood just before it. A list that has
-  the record gives its old values and the conditions that it met. One that doesn't, and isn't at its
-  limit, puts it outside the queries with just the same conditions.
-- If a list's old value differs from the write's or another list's, or an inserted record is already
-  listed, nothing is filled in.
-- When queries are compared for that, a condition that's repeated counts once.
+- When a list shows that a record was outside the same conditions, one that's repeated counts once.
+- If the old values put a record in a list that doesn't have it, or out of one that does, the values
+  are believed, and the list may be discarded.
+- A reply for a full page can depend on the order of the records that it missed. It's tried in the
+  order that they'd have with nothing filled in, and with all the old values given by hand, but not
+  in those that giving only some of them would make.
 - A reply that's refused ends its fetch. Neither it nor a discarded one disturbs a fresh result.
 - A notice from `finish_write` is about a reply, so it can say :discarded while the query still has
   a fresh result.

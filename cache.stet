@@ -8,7 +8,7 @@ import ./change {
 }
 import ./facts { Facts, are_right_lists, facts_about, filled, is_filled_step }
 import ./meaning {
-  Table, adds_to, gives_value, row_for, is_answer, is_known_outside, is_step, says_enough,
+  Table, adds_to, gives_value, is_answer, is_known_outside, is_step, row_for, says_enough,
   says_enough_for_reply,
 }
 import ./missed { Missed }
@@ -261,7 +261,7 @@ pub fn Cache.cancel_fetch(edit self, fetch: Fetch) {
 
 // Takes account of a write that the server has made, and returns a notice for each remembered
 // result that it patched or discarded. Report each write once, and those to one record in the order
-// that the server made them.
+// that the server made them. Old values that it leaves out are filled in from the fresh lists.
 pub fn Cache.report(edit self, write: Write) -> ignorable List<Notice> {
   // Whatever really happened, a result that's still fresh is still right, if the lists were too.
   claim every query: Query, before: Table, after: Table {

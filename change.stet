@@ -131,7 +131,8 @@ pub fn change_for(query: Query, write: Write, facts: Facts? = none) -> Change? {
   }
 }
 
-// What a write, as the app gave it, leaves to be found out for a query.
+// What a write, as the app gave it, leaves to be found out for a query. It needs :nothing if the
+// lists could add nothing that matters, and is :outside if the query can be skipped altogether.
 pub type Need = outside | nothing | old_values
 
 pub fn need_of(query: Query, write: Write) -> Need {

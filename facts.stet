@@ -96,8 +96,8 @@ fn in_one_order(conditions: [Condition]) -> List<Condition> {
   sorted
 }
 
-// Returns none if there's nothing to fill in, or if two accounts of an old value differ. Call it
-// before the write has changed any result.
+// Returns none for an insert, or if two accounts of an old value differ. Call it before the write
+// has changed any result.
 pub fn facts_about(write: Write, results: Map<Query, Answer>) -> Facts? {
   claim adds_to(filled(write, result), write)
   claim every before: Table, after: Record? {

@@ -3,7 +3,7 @@
 import ./record { Record }
 import ./value { ToValue, Value }
 
-// A value that `before` or `after` leaves out could be anything.
+// A value that `before` or `after` leaves out could be anything, for all that the write says.
 pub type Write {
   pub readonly table: Text,
   // Whether the record was there before and after the write, or none if that isn't known.
