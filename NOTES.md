@@ -7,8 +7,8 @@ None.
 1. A fresh result is what my query would return after all the writes that I've reported, even when
    the calls of rule 10 are mixed in with my own.
 2. A write that's known to be outside my query, both before and after, never costs me a refetch.
-3. A value that neither my write nor a fresh list gives is never guessed: it might match, and it
-   might have changed.
+3. A value that neither my write nor a fresh list gives, and that isn't the sum of an amount and an
+   old number that one of them gives, is never guessed: it might match, and it might have changed.
 4. A slow reply never brings back old data, and no write is counted twice, even with the calls of
    rule 10 mixed in.
 5. I'm told of every remembered result that a write patched or discarded.
@@ -23,6 +23,9 @@ None.
 12. Filling in a write never costs a refetch. If my writes and replies are true, whatever would stay
     fresh without it still does.
 13. The order in which my lists were fetched never changes what a write does.
+14. When I give the old number or a fresh list shows it, an amount does to my remembered results just
+    what giving the sum would.
+15. A write with no amount pays nothing for amounts: it's about as quick as it would be without them.
 
 ## Other rules
 - Two queries share a result only if they have the same conditions and fields, in the same order,
@@ -37,6 +40,12 @@ None.
 - A reply for a full page can depend on the order of the records that it missed. It's tried in the
   order that they'd have with nothing filled in, and with all the old values given by hand, but not
   in those that giving only some of them would make.
+- If the lists disagree about any of a record's old values, none of them shows its old number, so an
+  amount only has a sum if the write gives that number.
+- A field's amounts are added up in the order that they were given, and then added to the old number.
+  Once their total hasn't fit in 64 bits, a later amount doesn't bring it back.
+- An amount of 0 is like any other: without the old number, the field has changed to an unknown value.
+- An amount still counts if its field is in the `except` of `rest_unchanged`.
 - A reply that's refused ends its fetch. Neither it nor a discarded one disturbs a fresh result.
 - A notice from `finish_write` is about a reply, so it can say :discarded while the query still has
   a fresh result.
