@@ -141,8 +141,9 @@ pub fn need_of(query: Query, write: Write) -> Need {
     gives_old_values(query, write) or not may_affect(query, write)
   }
 
+  no_clues = Clues()
   may_be_in = query.table == write.table
-    and (could_start_in(query, write, Clues()) or could_end_in(query, write, Clues()))
+    and (could_start_in(query, write, no_clues) or could_end_in(query, write, no_clues))
   if not may_be_in { return :outside }
   if gives_old_values(query, write) or not may_affect(query, write) {
     :nothing
@@ -238,7 +239,8 @@ fn held(condition: Condition, write: Write, clues: Clues) -> Bool? {
 
 // Whether a condition holds after the write, or none if that isn't known.
 fn holds(condition: Condition, write: Write, clues: Clues) -> Bool? {
-  if write.value_after(condition.field) is some(value) { return condition.accepts(value) }
+  if write.given_after(condition.field) is some(value) { return condition.accepts(value) }
+  if write.sum_for(condition.field) is some(sum) { return condition.accepts(sum) }
   if clues.has_met(condition) and write.keeps(condition.field) { true } else { none }
 }
 

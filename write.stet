@@ -1,6 +1,6 @@
 // What the app knows of one write to one record.
 
-import ./record { Record }
+import ./record { Record, id_field }
 import ./value { ToValue, Value }
 
 // A value that `before` or `after` leaves out could be anything, for all that the write says.
@@ -11,9 +11,14 @@ pub type Write {
   internal exists: Bool?,
   internal before: Record,
   internal after: Record,
-  // If this is given, only these fields and those that `after` has can have changed.
+  // What an update added to each of these fields. It's ignored for one that `after` has.
+  internal amounts: Map<Text, Amount> = Map(),
+  // If this is given, only these fields and those in `after` or `amounts` can have changed.
   internal also_changed: List<Text>? = none,
-} where before.id == after.id
+} where before.id == after.id and (amounts.is_empty() or (existed == true and exists == true))
+
+// The total of a field's amounts, unless it has ever failed to fit in an Int.
+internal type Amount = exactly(Int) | overflowed
 
 // A record that wasn't there now is.
 pub fn Write.insert(table: Str, take after: Record) -> Write {
@@ -43,8 +48,24 @@ pub fn Write.unknown(table: Str, id: any ToValue) -> Write {
   Write { table, existed: none, exists: none, before: record, after: record }
 }
 
-// Says that the fields which `after` leaves out kept their values. List in `except` any that the
-// server may have changed by itself, such as the time of the last edit. A second call adds to them.
+// Says that an update changed a field by an amount, which adds to any earlier one. The field's new
+// value is unknown unless its old one is a whole number that the write or a fresh list gives, and
+// each sum fits in an Int. If `after` has the field, the amount is ignored.
+pub fn Write.adding(take self, field: Str, amount: Int) -> Write {
+  require @existed == true and @exists == true, field != id_field
+
+  var write = self
+  edit total = write.amounts.get_or_insert(field, :exactly(0))
+  if total is :exactly(earlier) {
+    total = if earlier.checked_add(amount) is some(sum) { :exactly(sum) } else { :overflowed }
+  }
+
+  write
+}
+
+// Says that the fields which `after` leaves out, and which have no amount, kept their values. List
+// in `except` any that the server may have changed by itself, such as the time of the last edit. A
+// second call adds to them.
 pub fn Write.rest_unchanged(take self, except: [Str] = []) -> Write {
   var write = self
   write.also_changed = (write.also_changed else []) + except.map(field => copy field)
@@ -54,10 +75,27 @@ pub fn Write.rest_unchanged(take self, except: [Str] = []) -> Write {
 // Whether a field is known to have kept its value, if the record was there on both sides.
 internal fn Write.keeps(self, field: Str) -> Bool {
   if @after.get(field) is some(value) { return @before.get(field) == value }
+  if @amounts.has(field) {
+    return @sum_for(field) is some(sum) and @before.get(field) == sum
+  }
+
   @also_changed is some(fields) and not fields.has(field)
 }
 
 // A field's value after the write, if that's known.
-internal fn Write.value_after(self, field: Str) -> read Value? {
+internal fn Write.value_after(self, field: Str) -> Value? {
+  @given_after(field) else @sum_for(field)
+}
+
+// The same, if it takes no sum. It's borrowed, for code that runs for every query.
+internal fn Write.given_after(self, field: Str) -> read Value? {
   if @existed == true and @keeps(field) { @before.get(field) } else { @after.get(field) }
+}
+
+// A field's old number plus its amount. It's worked out when it's needed, so that an old value that
+// was filled in serves as well as one that the app gave.
+internal fn Write.sum_for(self, field: Str) -> Value? {
+  some(:exactly(amount)) = @amounts.get(field) else return none
+  number = try @before.get(field)?.as_int()
+  Value.of(try number.checked_add(amount))
 }
