@@ -147,6 +147,7 @@ fn App.report(edit self, event: Event) {
     if event.is_told_in_full and not is_page { expect outcome != :discarded }
     kind = if question.is_count { "count" } else if is_page { "page" } else { "list" }
     @seen.increment("{kind} {outcome}")
+    if not event.summed().is_empty() { @seen.increment("{outcome} with a sum") }
   }
 
   expect notices.size == expected.size and expected.all(notice => notices.has(notice))
@@ -261,13 +262,13 @@ test "whatever is fresh is what the database returns" (seed: u64) {
 
 test "a long run reaches every outcome many times" {
   var seen = Map<Text, Int>()
-  for seed in 0..1500 {
+  for seed in 0..2000 {
     var app = App(u64(seed))
     for _ in 0..200 { app.step() }
     for name, times in app.seen { seen.get_or_insert(name, 0) += times }
   }
 
-  expect seen.size == 16 and seen.all((_, times) => times >= 200)
+  expect seen.size == 19 and seen.all((_, times) => times >= 200)
 }
 
 // Each reply and each write is true of one of two databases that have nothing to do with each

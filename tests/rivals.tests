@@ -128,7 +128,8 @@ fn Race.write(edit self) {
   by_hand = if seen.is_listed { event.with_old_values(seen.fields) } else { event.write }
   report_unfilled(edit @caches[2], event, by_hand)
 
-  tells_end = not event.is_unknown and (event.told_after is none or event.told_after?.size == 3)
+  known = event.told_after.map(told => Set.of(told + event.summed(seen.fields)))
+  tells_end = not event.is_unknown and (known is none or known?.size == 3)
   for question in fresh {
     query = question.query()
     expect @caches[0].get(query) == shuffled.get(query)

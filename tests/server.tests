@@ -14,6 +14,7 @@ fn ladder() -> List<(Kind, Value, Value)> {
     (:bool, Value.of(false), Value.of(false)),
     (:bool, Value.of(true), Value.of(true)),
     (:number, Value.of(-1e19), Value.of(-1e19)),
+    (:number, Value.of(Int.min_value()), Value.of(F64(Int.min_value()))),
     (:number, Value.of(-1.5), Value.of(-1.5)),
     (:number, Value.of(-1), Value.of(-1.0)),
     (:number, Value.of(-0.5), Value.of(-0.5)),
@@ -24,6 +25,7 @@ fn ladder() -> List<(Kind, Value, Value)> {
     (:number, Value.of(10), Value.of(10.0)),
     (:number, Value.of(9_007_199_254_740_992.0), Value.of(9_007_199_254_740_992)),
     (:number, Value.of(9_007_199_254_740_993), Value.of(9_007_199_254_740_993)),
+    (:number, Value.of(Int.max_value()), Value.of(Int.max_value())),
     (:number, Value.of(F64.infinity()), Value.of(F64.infinity())),
     (:number, Value.of(0.0 / 0.0), Value.of(-(0.0 / 0.0))),
     (:text, Value.of(""), Value.of("")),
@@ -38,6 +40,20 @@ fn ladder() -> List<(Kind, Value, Value)> {
 }
 
 const rungs: List<(Kind, Value, Value)> = ladder()
+
+// The whole numbers among the values, by their positions.
+const wholes: Map<Int, i128> = Map.of_pairs([
+  (4, -9_223_372_036_854_775_808),
+  (6, -1),
+  (8, 0),
+  (9, 1),
+  (10, 2),
+  (12, 10),
+  (13, 9_007_199_254_740_992),
+  (14, 9_007_199_254_740_993),
+  (15, 9_223_372_036_854_775_807),
+])
+
 const field_names: List<Text> = ["id", "x", "y", "z"]
 pub const table_names: List<Text> = ["things", "others"]
 
@@ -46,7 +62,13 @@ pub const table_names: List<Text> = ["things", "others"]
 pub data Palette { ids: List<Int>, values: List<Int> }
 
 pub fn random_palette(edit rng: Rng) -> Palette {
-  Palette { ids: random_values(edit rng, 6), values: random_values(edit rng, 5) }
+  ids = random_values(edit rng, 6)
+  if rng.below(3) > 0 { return Palette { ids, values: random_values(edit rng, 5) } }
+
+  // Some runs only have whole numbers, so that most of their amounts have a sum.
+  var values = wholes.keys()
+  rng.shuffle(edit values)
+  Palette { ids, values: values[..5] }
 }
 
 // Returns neighbors, which are mostly of one kind, or else values from anywhere.
@@ -180,6 +202,29 @@ pub data Event {
   is_unknown: Bool = false,
   // What was passed to `rest_unchanged`, if that was called.
   excepted: List<Int>? = none,
+  // Each call of `adding`, as a field and an amount.
+  amounts: List<(Int, Int)> = [],
+}
+
+// The fields whose new values follow from their amounts, if these old values are known too.
+pub fn Event.summed(self, known: [Int] = []) -> List<Int> {
+  was = @before else return []
+  [1, 2, 3].filter(field => {
+    amounts = @amounts.filter(each => each.0 == field).map(each => each.1)
+    is_known = known.has(field) or (@told_before else []).has(field)
+    is_known and not amounts.is_empty() and sum_of(was[field], amounts) is not none
+  })
+}
+
+// Returns none if the value isn't a whole number, or some sum doesn't fit in an Int.
+fn sum_of(value: Int, amounts: [Int]) -> Int? {
+  var total: i128 = 0
+  for amount in amounts {
+    total += amount
+    if Int.of(total) is none { return none }
+  }
+
+  Int.of(try wholes.get(value) + total)
 }
 
 // Returns the write that an app would report if it knew that the row was there, with these old
@@ -192,8 +237,14 @@ pub fn Event.with_old_values(self, fields: [Int]) -> Write {
     (@told_before else []) + fields,
   )
   new = @after else return Write.delete(name, before)
-  write = Write.update(name, before, record(new, @told_after else []))
+  write = @with_amounts(Write.update(name, before, record(new, @told_after else [])))
   write.rest_unchanged((@excepted else return write).map(field => field_names[field][..]))
+}
+
+fn Event.with_amounts(self, take write: Write) -> Write {
+  var result = write
+  for (field, amount) in @amounts { result = result.adding(field_names[field], amount) }
+  result
 }
 
 pub fn Event.happen(self, edit database: Database) {
@@ -208,7 +259,7 @@ pub fn Event.happen(self, edit database: Database) {
 pub fn Event.is_known_outside(self, question: Question) -> Bool {
   if question.table != @table { return true }
   is_shown_outside(question, @id, @before, @told_before)
-    and is_shown_outside(question, @id, @after, @told_after)
+    and is_shown_outside(question, @id, @after, @told_after.map(told => told + @summed()))
 }
 
 fn is_shown_outside(question: Question, id: Int, row: Row?, told: List<Int>?) -> Bool {
@@ -217,6 +268,36 @@ fn is_shown_outside(question: Question, id: Int, row: Row?, told: List<Int>?) ->
     if filter.field == 0 { return not passes(filter, id) }
     fields.has(filter.field) and row is some(values) and not passes(filter, values[filter.field])
   })
+}
+
+// Tells some of an update's new values by amounts. One that has no sum, or whose field is also
+// given a value, is true whatever the field became.
+fn Event.add_amounts(edit self, edit rng: Rng, was: Row, new: Row) {
+  choices = [0, 0, 1, -1, 7, Int.max_value(), Int.min_value()]
+  var told: List<Int> = @told_after else []
+  for field in 1..4 {
+    if rng.below(2) == 0 { continue }
+    var amounts = List.filled_by(rng.below(3), _ => choices[rng.below(choices.size)])
+    var last = choices[rng.below(choices.size)]
+    if wholes.get(was[field]) is some(from) and wholes.get(new[field]) is some(to) {
+      last = Int.of(to - from - amounts.map(each => i128(each)).sum()) else last
+    }
+
+    amounts.push(last)
+    sum = sum_of(was[field], amounts)
+    is_exact = sum is some(number) and wholes.get(new[field]) == i128(number)
+    if is_exact {
+      told.retain(each => each != field)
+    } else if sum is not none and not told.has(field) {
+      continue
+    }
+
+    @amounts += amounts.map(amount => (field, amount))
+  }
+
+  @told_after = told
+  before = record(was, @told_before else [])
+  @write = @with_amounts(Write.update(table_names[@table], before, record(new, told)))
 }
 
 pub fn random_event(edit rng: Rng, palette: Palette, table: Int, database: Database) -> Event {
@@ -264,17 +345,23 @@ pub fn random_event(edit rng: Rng, palette: Palette, table: Int, database: Datab
       told_after: none,
       is_told_in_full,
     }
-    (some(was), some(new)) => Event {
-      ..vague,
-      write: Write.update(name, record(was, told_before), record(new, told_after)),
-      told_before,
-      told_after,
-      is_told_in_full,
+    (some(was), some(new)) => {
+      var update = Event {
+        ..vague,
+        write: Write.update(name, record(was, told_before), record(new, told_after)),
+        told_before,
+        told_after,
+        is_told_in_full,
+      }
+
+      if rng.below(3) > 0 { update.add_amounts(edit rng, was, new) }
+      update
     }
   }
 
   if rng.below(3) > 0 {
-    untold = [1, 2, 3].filter(field => not (event.told_after else []).has(field))
+    told = (event.told_after else []) + event.amounts.map(each => each.0)
+    untold = [1, 2, 3].filter(field => not told.has(field))
     changed = untold.filter(field => before is some(was) and was[field] != row[field])
     event.write = event.write.rest_unchanged(changed.map(field => field_names[field][..]))
     event.excepted = changed
