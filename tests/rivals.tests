@@ -1,6 +1,6 @@
 // Runs a cache beside two rivals that fill in nothing. One is given the same writes, and the other
 // is given the old values that the first cache's lists show. Neither may ever have more that's
-// fresh.
+// fresh. A copy of the cache that's given sums in place of amounts has to do just what it does.
 
 import random { Rng }
 import stale { Answer, Cache, Fetch, Query, Write }
@@ -37,11 +37,13 @@ type Race {
   requests: List<Request> = [],
   // How often the first cache had a result that each didn't.
   leads: List<Int> = [0, 0, 0],
+  // How many writes patched a result, and had an amount whose old number only a list showed.
+  filled_sums: Int = 0,
 }
 
-fn Race.new(seed: u64) -> Race {
+fn Race.new(seed: u64, only_wholes: Bool = false) -> Race {
   var rng = random.new(seed)
-  all = random_palette(edit rng)
+  all = random_palette(edit rng, only_wholes)
 
   // With few ids, a reply often misses several writes to one row.
   palette = Palette { ..all, ids: all.ids[..3] }
@@ -123,7 +125,12 @@ fn Race.write(edit self) {
 
   event.happen(edit @database)
   shuffled.report(event.write)
-  @caches[0].report(event.write)
+  var twin = copy @caches[0]
+  notices = @caches[0].report(event.write)
+  expect twin.report(event.with_sums(seen.fields)) == notices
+  is_patched = notices.any(notice => notice.outcome == :patched)
+  if is_patched and event.summed(seen.fields) != event.summed() { @filled_sums += 1 }
+
   report_unfilled(edit @caches[1], event, event.write)
   by_hand = if seen.is_listed { event.with_old_values(seen.fields) } else { event.write }
   report_unfilled(edit @caches[2], event, by_hand)
@@ -133,6 +140,7 @@ fn Race.write(edit self) {
   for question in fresh {
     query = question.query()
     expect @caches[0].get(query) == shuffled.get(query)
+    expect @caches[0].get(query) == twin.get(query)
     if question.is_count and tells_end and seen.settles(question) {
       expect @caches[0].get(query) is not none
     }
@@ -168,4 +176,15 @@ test "over a long run, filling in often does better than both" {
   }
 
   expect leads[1] > leads[2] and leads[2] >= 200
+}
+
+test "over a long run with whole numbers, an amount does just what its sum would" {
+  var filled_sums = 0
+  for seed in 0..500 {
+    var race = Race(u64(seed), only_wholes: true)
+    for _ in 0..200 { race.step() }
+    filled_sums += race.filled_sums
+  }
+
+  expect filled_sums >= 100
 }

@@ -61,9 +61,11 @@ pub const table_names: List<Text> = ["things", "others"]
 // use the same ids.
 pub data Palette { ids: List<Int>, values: List<Int> }
 
-pub fn random_palette(edit rng: Rng) -> Palette {
+pub fn random_palette(edit rng: Rng, only_wholes: Bool = false) -> Palette {
   ids = random_values(edit rng, 6)
-  if rng.below(3) > 0 { return Palette { ids, values: random_values(edit rng, 5) } }
+  if not only_wholes and rng.below(3) > 0 {
+    return Palette { ids, values: random_values(edit rng, 5) }
+  }
 
   // Some runs only have whole numbers, so that most of their amounts have a sum.
   var values = wholes.keys()
@@ -239,6 +241,19 @@ pub fn Event.with_old_values(self, fields: [Int]) -> Write {
   new = @after else return Write.delete(name, before)
   write = @with_amounts(Write.update(name, before, record(new, @told_after else [])))
   write.rest_unchanged((@excepted else return write).map(field => field_names[field][..]))
+}
+
+// Returns the write that an app would report if it did the sums itself, knowing these old values.
+pub fn Event.with_sums(self, known: [Int]) -> Write {
+  if @amounts.is_empty() { return @write }
+  summed = @summed(known)
+  by_hand = Event {
+    ..self,
+    told_after: (@told_after else []) + summed,
+    amounts: @amounts.filter(each => not summed.has(each.0)),
+  }
+
+  by_hand.with_old_values([])
 }
 
 fn Event.with_amounts(self, take write: Write) -> Write {
