@@ -66,9 +66,28 @@ pub spec fn is_true_of(write: Write, before: Record?, after: Record?) -> Bool {
     and (if after is some(real) { is_part_of(write.after, real) })
     and if before is some(was) and after is some(new) {
       every field: Text {
-        if says_unchanged(write, field) { was.value(field) == new.value(field) }
+        (if says_unchanged(write, field) { was.value(field) == new.value(field) })
+          and if says_sum(write, field, was.value(field)) is some(sum) { sum == new.value(field) }
       }
     }
+}
+
+// The value that a write's amount says that a field has, if it had this one before. The code has
+// its own version, `Write.sum_for`. Keep the two apart.
+pub spec fn says_sum(write: Write, field: Text, was: Value?) -> Value? {
+  if write.after.get(field) is not none { return none }
+  some(:exactly(amount)) = write.amounts.get(field) else return none
+  number = try was?.as_int()
+  if Int.min_value() <= number + amount <= Int.max_value() {
+    Value.of(number + amount)
+  } else {
+    none
+  }
+}
+
+// The same, from the old value that the write gives.
+spec fn given_sum(write: Write, field: Text) -> Value? {
+  says_sum(write, field, write.before.get(field))
 }
 
 // Whether one write says just what another does, but perhaps more of how the record was before.
@@ -77,6 +96,7 @@ pub spec fn adds_to(fuller: Write, write: Write) -> Bool {
     and (fuller.existed == write.existed or (write.existed is none and fuller.existed == true))
     and fuller.exists == write.exists
     and identical(fuller.after, write.after)
+    and identical(fuller.amounts, write.amounts)
     and fuller.also_changed == write.also_changed
     and every field: Text {
       write.before.get(field) is none or fuller.before.get(field) == write.before.get(field)
@@ -108,6 +128,7 @@ spec fn says_was_out(query: Query, write: Write) -> Bool {
 spec fn says_ends_out(query: Query, write: Write) -> Bool {
   write.exists == false or any each in query.conditions {
     rules_out(each, write.after)
+      or (given_sum(write, each.field) is some(sum) and not meets(sum, each))
       or (write.existed == true
         and rules_out(each, write.before)
         and says_unchanged(write, each.field))
@@ -119,7 +140,10 @@ spec fn rules_out(condition: Condition, known: Record) -> Bool {
 }
 
 pub spec fn says_unchanged(write: Write, field: Text) -> Bool {
-  write.also_changed is some(changed) and not changed.has(field) and write.after.get(field) is none
+  write.also_changed is some(changed)
+    and not changed.has(field)
+    and write.after.get(field) is none
+    and not write.amounts.has(field)
 }
 
 // A write always gives its record's id, and never changes it.
@@ -129,6 +153,7 @@ pub spec fn leaves_alone(write: Write, field: Text) -> Bool {
 
 spec fn gives_after(write: Write, field: Text) -> Bool {
   write.after.get(field) is not none
+    or given_sum(write, field) is not none
     or (write.existed == true
       and write.before.get(field) is not none
       and says_unchanged(write, field))

@@ -127,6 +127,7 @@ pub proof fn the_rest_is_unchanged(write: Write, except: [Str], before: Record, 
     == (is_true_of(write, before, after) and every field: Text {
       except.has(field)
         or write.after.get(field) is not none
+        or write.amounts.has(field)
         or before.value(field) == after.value(field)
     })
 }
@@ -137,5 +138,61 @@ pub proof fn an_exception_is_never_lost(write: Write, except: [Str], field: Text
   claim says_unchanged(write.rest_unchanged(except), field)
     == (not except.has(field)
       and write.after.get(field) is none
+      and not write.amounts.has(field)
       and (write.also_changed is none or says_unchanged(write, field)))
+}
+
+spec fn fits(number: Int) -> Bool { Int.min_value() <= number <= Int.max_value() }
+
+// Whether a field went up by an amount, as far as README.md says that it has to.
+spec fn went_up(field: Text, amount: Int, before: Record, after: Record) -> Bool {
+  if before.value(field).as_int() is some(number) and fits(number + amount) {
+    after.value(field) == Value.of(number + amount)
+  }
+}
+
+spec fn may_have_amount(write: Write, field: Text) -> Bool {
+  write.existed == true and write.exists == true and field != "id"
+}
+
+// An amount says that its field is the old number plus the amount, unless the update gives the new
+// value, and says nothing of any other field.
+pub proof fn an_amount_is_added(
+  write: Write,
+  field: Text,
+  amount: Int,
+  before: Record,
+  after: Record,
+) {
+  require may_have_amount(write, field), write.also_changed is none, not write.amounts.has(field)
+  claim is_true_of(write.adding(field, amount), before, after)
+    == (is_true_of(write, before, after)
+      and (write.after.get(field) is not none or went_up(field, amount, before, after)))
+}
+
+// A second amount adds to the first. If that overflows, neither says anything of the field.
+pub proof fn amounts_add_up(
+  write: Write,
+  field: Text,
+  first: Int,
+  second: Int,
+  before: Record,
+  after: Record,
+) {
+  require may_have_amount(write, field), write.also_changed is none, not write.amounts.has(field)
+  claim is_true_of(write.adding(field, first).adding(field, second), before, after)
+    == (is_true_of(write, before, after)
+      and (write.after.get(field) is not none
+        or not fits(first + second)
+        or went_up(field, first + second, before, after)))
+}
+
+// A field with an amount is never part of the rest, whichever is said first.
+pub proof fn an_amount_is_never_unchanged(write: Write, field: Text, amount: Int, except: [Str]) {
+  require may_have_amount(write, field)
+  claim not says_unchanged(write.adding(field, amount).rest_unchanged(except), field)
+  claim identical(
+    write.adding(field, amount).rest_unchanged(except),
+    write.rest_unchanged(except).adding(field, amount),
+  )
 }

@@ -8,6 +8,7 @@ pub spec fn knows_as_much(query: Query, write: Write, other: Write) -> Bool {
     and (write.existed == other.existed or (other.existed is none and write.existed == true))
     and write.exists == other.exists
     and identical(write.after, other.after)
+    and identical(write.amounts, other.amounts)
     and write.also_changed == other.also_changed
     and (every field in query.fields { knows_field(field, write, other) })
     and every each in query.conditions { knows_field(each.field, write, other) }
