@@ -9,12 +9,13 @@ import ./change {
 import ./facts { Facts, are_right_lists, facts_about, filled, is_filled_step }
 import ./meaning {
   Table, adds_to, gives_value, is_answer, is_known_outside, is_step, row_for, says_enough,
-  says_enough_for_reply,
+  says_enough_for_reply, says_sum,
 }
 import ./missed { Missed }
 import ./pending { Pending, PendingWrite }
 import ./query { Query }
 import ./reply { BadReply, accept }
+import ./value { Value }
 import ./write { Write }
 
 // It only holds fresh results. One that goes stale is dropped, so it can't be read by mistake.
@@ -296,7 +297,7 @@ pub fn Cache.report(edit self, write: Write) -> ignorable List<Notice> {
   }
 
   // It's also still fresh if it would have been with nothing filled in, whether the app gave the
-  // write as it did, or with any of the old values that the lists show.
+  // write as it did, or with any of the old values that the lists show, or sums for its amounts.
   claim every query: Query, by_hand: Write, before: Table, after: Table {
     if (old self).survives_by_hand(query, write, by_hand, before, after) { @get(query) is not none }
   }

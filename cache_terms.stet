@@ -19,22 +19,37 @@ pub spec fn Cache.fills_truly(self, query: Query, write: Write, table: Table) ->
   if write.table == query.table { are_right_lists(@results, write.table, table) }
 }
 
+// Whether the write or a fresh list gives a field this old value.
+pub spec fn Cache.has_old_value(self, write: Write, field: Text, value: Value) -> Bool {
+  if write.before.get(field) is some(given) { return given == value }
+  any list: Query {
+    list.table == write.table
+      and row_for(write.after.id, @get(list)) is some(row)
+      and gives_value(list, row, field, value)
+  }
+}
+
 // Whether `fuller` is the write with any of the old values that the fresh lists show, or none of
-// them. If a list has the record, it may also say that the record was there.
+// them, and with any of the sums that follow in place of their amounts. If a list has the record,
+// it may also say that the record was there.
 pub spec fn Cache.could_fill(self, write: Write, fuller: Write) -> Bool {
-  id = write.after.id
-  adds_to(fuller, write)
-    and (fuller.existed == write.existed or any list: Query {
-      list.table == write.table and row_for(id, @get(list)) is not none
+  fuller.table == write.table
+    and fuller.after.id == write.after.id
+    and fuller.exists == write.exists
+    and fuller.also_changed == write.also_changed
+    and (fuller.existed == write.existed
+      or (write.existed is none and fuller.existed == true and any list: Query {
+        list.table == write.table and row_for(write.after.id, @get(list)) is not none
+      }))
+    and (every field: Text {
+      if fuller.before.get(field) is some(value) { @has_old_value(write, field, value) }
     })
     and every field: Text {
-      if fuller.before.get(field) is some(value) {
-        write.before.get(field) == value or any list: Query {
-          list.table == write.table
-            and row_for(id, @get(list)) is some(row)
-            and gives_value(list, row, field, value)
-        }
-      }
+      (fuller.after.get(field) == write.after.get(field)
+          and fuller.amounts.get(field) == write.amounts.get(field))
+        or (fuller.after.get(field) is some(sum) and any was: Value {
+          @has_old_value(write, field, was) and says_sum(write, field, was) == sum
+        })
     }
 }
 

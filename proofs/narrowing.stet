@@ -7,15 +7,15 @@ pub spec fn knows_as_much(query: Query, write: Write, other: Write) -> Bool {
   write.table == other.table
     and (write.existed == other.existed or (other.existed is none and write.existed == true))
     and write.exists == other.exists
-    and identical(write.after, other.after)
-    and identical(write.amounts, other.amounts)
-    and write.also_changed == other.also_changed
+    and write.after.id == other.after.id
     and (every field in query.fields { knows_field(field, write, other) })
     and every each in query.conditions { knows_field(each.field, write, other) }
 }
 
 spec fn knows_field(field: Text, write: Write, other: Write) -> Bool {
-  other.before.get(field) is none or write.before.get(field) == other.before.get(field)
+  (other.before.get(field) is none or write.before.get(field) == other.before.get(field))
+    and (if other.keeps(field) { write.keeps(field) })
+    and (other.value_after(field) is none or write.value_after(field) == other.value_after(field))
 }
 
 proof fn moves_narrow(query: Query, write: Write, clues: Clues, other: Write) {
