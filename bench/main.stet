@@ -22,6 +22,12 @@ fn hurry_from_feed(number: Int) -> Write {
   Write.update("tasks", Record(id), task(id, -1 - write_count - number))
 }
 
+// Puts one of the tasks off, by an amount.
+fn delay(number: Int) -> Write {
+  record = Record(number * 97 % row_count)
+  Write.update("tasks", record, record).adding("due", row_count).rest_unchanged()
+}
+
 fn delete_by_id(id: Int) -> Write { Write.delete("tasks", Record(id)) }
 
 fn time_writes(edit cache: Cache, label: Str, write_for: fn(Int) -> Write) {
@@ -48,6 +54,7 @@ fn main() {
   }
 
   time_writes(edit many, "with their counts, only new values", hurry_from_feed)
+  time_writes(edit many, "with their counts, only an amount", delay)
   time_writes(edit many, "with their counts, only a listed id", delete_by_id)
   time_writes(edit many, "with their counts, only an unlisted id", n => delete_by_id(row_count + n))
 
@@ -61,4 +68,5 @@ fn main() {
   arrival = long.finish_fetch(slow, :rows(all))
   Console.print("its reply, {arrival} after {write_count} writes: {Clock.monotonic() - start}")
   time_writes(edit long, "that list, only new values", hurry_from_feed)
+  time_writes(edit long, "that list, only an amount", delay)
 }
