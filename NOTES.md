@@ -25,7 +25,7 @@ None.
 13. The order in which my lists were fetched never changes what a write does.
 14. When I give the old number or a fresh list shows it, an amount does to my remembered results just
     what giving the sum would.
-15. A write with no amount pays nothing for amounts: it's about as quick as it would be without them.
+15. A write with no amount is about as quick as it would be if there were no amounts.
 
 ## Other rules
 - Two queries share a result only if they have the same conditions and fields, in the same order,
