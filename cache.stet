@@ -8,7 +8,7 @@ import ./change {
 }
 import ./facts { Facts, are_right_lists, facts_about, filled, is_filled_step }
 import ./meaning {
-  Table, adds_to, gives_value, is_answer, is_known_outside, is_step, row_for, says_enough,
+  Table, adds_to, contradicts, could_change, gives_value, is_answer, is_known_outside, is_step, row_for, says_enough,
   says_enough_for_reply, says_sum,
 }
 import ./missed { Missed }
@@ -277,6 +277,17 @@ pub fn Cache.report(edit self, write: Write) -> ignorable List<Notice> {
   claim every query: Query, before: Table, after: Table {
     if (old self).is_all_right(query.table, before) and is_step(query, write, before, after) {
       @is_all_right(query.table, after)
+    }
+  }
+
+  // A write that a fresh list contradicts discards all that it could change, and nothing else.
+  claim every query: Query {
+    if (old self).is_contradicted(write) {
+      if could_change(query, write) {
+        @has_discarded(query, old self, result)
+      } else {
+        @has_spared(query, old self, result)
+      }
     }
   }
 

@@ -19,6 +19,11 @@ pub spec fn Cache.fills_truly(self, query: Query, write: Write, table: Table) ->
   if write.table == query.table { are_right_lists(@results, write.table, table) }
 }
 
+// Whether a fresh list contradicts the write.
+pub spec fn Cache.is_contradicted(self, write: Write) -> Bool {
+  any list: Query { contradicts(list, @get(list), write) }
+}
+
 // Whether the write or a fresh list gives a field this old value.
 pub spec fn Cache.has_old_value(self, write: Write, field: Text, value: Value) -> Bool {
   if write.before.get(field) is some(given) { return given == value }

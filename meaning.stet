@@ -126,9 +126,14 @@ spec fn says_was_out(query: Query, write: Write) -> Bool {
 }
 
 spec fn says_ends_out(query: Query, write: Write) -> Bool {
+  ends_out_without_sums(query, write) or any each in query.conditions {
+    given_sum(write, each.field) is some(sum) and not meets(sum, each)
+  }
+}
+
+spec fn ends_out_without_sums(query: Query, write: Write) -> Bool {
   write.exists == false or any each in query.conditions {
     rules_out(each, write.after)
-      or (given_sum(write, each.field) is some(sum) and not meets(sum, each))
       or (write.existed == true
         and rules_out(each, write.before)
         and says_unchanged(write, each.field))
@@ -144,6 +149,37 @@ pub spec fn says_unchanged(write: Write, field: Text) -> Bool {
     and not changed.has(field)
     and write.after.get(field) is none
     and not write.amounts.has(field)
+}
+
+// A write could change a query unless its own values, with no sums done, show that the record was
+// outside it on both sides, or that it left alone every field that the query tests or uses.
+pub spec fn could_change(query: Query, write: Write) -> Bool {
+  write.table == query.table
+    and not (says_was_out(query, write) and ends_out_without_sums(query, write))
+    and not (write.existed == true
+      and write.exists == true
+      and (every each in query.conditions { shows_same(write, each.field) })
+      and every field in query.fields { shows_same(write, field) })
+}
+
+spec fn shows_same(write: Write, field: Text) -> Bool {
+  says_unchanged(write, field)
+    or (write.after.get(field) is some(value) and write.before.get(field) == value)
+}
+
+// Whether a result is a list that the write could change, and the two can't both be right.
+pub spec fn contradicts(query: Query, answer: Answer?, write: Write) -> Bool {
+  some(:rows(rows)) = answer else return false
+  could_change(query, write) and match row_for(write.after.id, answer) {
+    some(row) => says_was_out(query, write) or any field in query.fields {
+      write.before.get(field) is some(given) and row.get(field) is some(listed) and given != listed
+    }
+    none => (if query.limit is some(limit) { rows.size < limit })
+      and write.existed == true
+      and every each in query.conditions {
+        write.before.get(each.field) is some(value) and meets(value, each)
+      }
+  }
 }
 
 // A write always gives its record's id, and never changes it.

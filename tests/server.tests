@@ -202,6 +202,7 @@ pub data Event {
   told_after: List<Int>?,
   is_told_in_full: Bool = false,
   is_unknown: Bool = false,
+  is_upsert: Bool = false,
   // What was passed to `rest_unchanged`, if that was called.
   excepted: List<Int>? = none,
   // Each call of `adding`, as a field and an amount.
@@ -285,6 +286,66 @@ fn is_shown_outside(question: Question, id: Int, row: Row?, told: List<Int>?) ->
   })
 }
 
+// The old value that the write gives a field.
+fn Event.old_value(self, field: Int) -> Int? {
+  if field == 0 { return @id }
+  if (try @told_before).has(field) { (try @before)[field] } else { none }
+}
+
+// The new value that the write gives a field, with no sums done.
+fn Event.new_value(self, field: Int) -> Int? {
+  if field == 0 { return @id }
+  if (try @told_after).has(field) { return (try @after)[field] }
+  if @is_among_the_rest(field) { @old_value(field) } else { none }
+}
+
+fn Event.is_among_the_rest(self, field: Int) -> Bool {
+  @excepted is some(excepted)
+    and not (excepted + (@told_after else []) + @amounts.map(each => each.0)).has(field)
+}
+
+fn Event.says_it_was_there(self) -> Bool {
+  @told_before is not none and not @is_upsert and not @is_unknown
+}
+
+fn Event.says_it_was_outside(self, question: Question) -> Bool {
+  @told_before is none
+    or question.filters.any(each => @old_value(each.field) is some(was) and not passes(each, was))
+}
+
+pub fn Event.could_change(self, question: Question) -> Bool {
+  ends_outside = @told_after is none
+    or question.filters.any(each => @new_value(each.field) is some(new) and not passes(each, new))
+  leaves_alone = @says_it_was_there()
+    and @told_after is not none
+    and (question.row_fields() + question.filters.map(each => each.field)).all(field => {
+      @is_among_the_rest(field) or (@old_value(field) is some(was) and @new_value(field) == was)
+    })
+
+  question.table == @table
+    and not (@says_it_was_outside(question) and ends_outside)
+    and not leaves_alone
+}
+
+fn Question.row_fields(self) -> List<Int> {
+  if @is_count { [] } else { @fields + @order.map(key => key.0) }
+}
+
+// Whether the question's answer from this database contradicts the write.
+pub fn Event.is_contradicted_by(self, question: Question, database: Database) -> Bool {
+  :rows(rows) = question.answer(database) else return false
+  if not @could_change(question) { return false }
+  if rows.any(row => row.id == rungs[@id].1) {
+    row = database[(@table, @id)]
+    return @says_it_was_outside(question)
+      or question.row_fields().any(field => @old_value(field) is some(was) and was != row[field])
+  }
+
+  question.limit != rows.size
+    and @says_it_was_there()
+    and question.filters.all(each => @old_value(each.field) is some(was) and passes(each, was))
+}
+
 // Tells some of an update's new values by amounts. One that has no sum, or whose field is also
 // given a value, is true whatever the field became.
 fn Event.add_amounts(edit self, edit rng: Rng, was: Row, new: Row) {
@@ -345,6 +406,7 @@ pub fn random_event(edit rng: Rng, palette: Palette, table: Int, database: Datab
       ..vague,
       write: Write.upsert(name, record(new, told_after)),
       told_after,
+      is_upsert: true,
     }
     (none, some(new)) => Event {
       ..vague,
