@@ -6,14 +6,16 @@ None.
 ## Rules that must always hold
 1. A fresh result is what my query would return after all the writes that I've reported, even when
    the calls of rule 10 are mixed in with my own.
-2. A write that's known to be outside my query, both before and after, never costs me a refetch.
+2. A write that's known to be outside my query, both before and after, never costs me a refetch. If
+   it takes a sum to know that, rule 16 comes first.
 3. A value that neither my write nor a fresh list gives, and that isn't the sum of an amount and an
    old number that one of them gives, is never guessed: it might match, and it might have changed.
 4. A slow reply never brings back old data, and no write is counted twice, even with the calls of
    rule 10 mixed in.
 5. I'm told of every remembered result that a write patched or discarded.
 6. A reply never becomes the result of a query that it wasn't fetched for.
-7. A write that says enough patches my result, and doesn't cost me a refetch.
+7. A write that says enough patches my result, and doesn't cost me a refetch, unless a fresh list
+   contradicts it.
 8. Nothing that was fetched before I discarded a table is fresh afterward.
 9. A held reply is let go as soon as the writes that it waits for have finished.
 10. A reply, a cancel or a finished write that belongs to a cache with another name never changes my
@@ -26,17 +28,23 @@ None.
 14. When I give the old number or a fresh list shows it, an amount does to my remembered results just
     what giving the sum would.
 15. A write with no amount is about as quick as it would be if there were no amounts.
+16. After a write that a fresh list contradicts, nothing that it could change is fresh until it's
+    fetched again, and all else is as it was. This outranks rules 11, 12 and 14.
+17. If my writes and replies are true, looking for contradictions changes no result or notice, and a
+    write is about as quick as it would be without it.
 
 ## Other rules
 - Two queries share a result only if they have the same conditions and fields, in the same order,
   and the same sort keys and limit.
 - A reply's rows have to give every field that the query uses or sorts by. Other fields are dropped.
 - A list at its limit is discarded when a row leaves it or moves past its end.
-- Writes are trusted, and a wrong `before` value can go unnoticed. Only some that contradict a result
-  discard it, such as an insert of a matching row that it already lists.
-- When a list shows that a record was outside the same conditions, one that's repeated counts once.
-- If the old values put a record in a list that doesn't have it, or out of one that does, the values
-  are believed, and the list may be discarded.
+- A write only leaves a field alone if `rest_unchanged` covers it, or it gives the same value before
+  and after. So a contradicted write of 7 votes to 8 discards the count of those with at least 1.
+- A count contradicts no write, but is discarded by one that would take it below 0.
+- When a list shows that a record was outside the same conditions, a condition that's repeated counts
+  once.
+- If old values that were filled in put a record in a list that doesn't have it, or out of one that
+  does, the values are believed, and the list may be discarded.
 - A reply for a full page can depend on the order of the records that it missed. It's tried in the
   order that they'd have with nothing filled in, and with all the old values given by hand, but not
   in those that giving only some of them would make.

@@ -6,10 +6,11 @@ import ./answer { Answer, Outcome }
 import ./change {
   Need, change_for, change_narrows, gives_old_values, knows_as_much, may_affect, need_of,
 }
+import ./contradiction { is_at_odds, reaches }
 import ./facts { Facts, are_right_lists, facts_about, filled, is_filled_step }
 import ./meaning {
-  Table, adds_to, contradicts, could_change, gives_value, is_answer, is_known_outside, is_step, row_for, says_enough,
-  says_enough_for_reply, says_sum,
+  Table, adds_to, contradicts, could_change, gives_value, is_answer, is_known_outside, is_step,
+  row_for, says_enough, says_enough_for_reply, says_sum,
 }
 import ./missed { Missed }
 import ./pending { Pending, PendingWrite }
@@ -262,7 +263,8 @@ pub fn Cache.cancel_fetch(edit self, fetch: Fetch) {
 
 // Takes account of a write that the server has made, and returns a notice for each remembered
 // result that it patched or discarded. Report each write once, and those to one record in the order
-// that the server made them. Old values that it leaves out are filled in from the fresh lists.
+// that the server made them. Old values that it leaves out are filled in from the fresh lists. If
+// one of those contradicts it, every result and reply that it could change is discarded.
 pub fn Cache.report(edit self, write: Write) -> ignorable List<Notice> {
   // Whatever really happened, a result that's still fresh is still right, if the lists were too.
   claim every query: Query, before: Table, after: Table {
@@ -347,9 +349,14 @@ pub fn Cache.report(edit self, write: Write) -> ignorable List<Notice> {
     }
   }
 
+  // Nobody can tell whether the write or the list is wrong, so neither is believed.
+  result_needs = @results.map((query, _) => need_of(query, write))
+  if any_list_contradicts(@results, result_needs, write) {
+    return @discard_where(query => reaches(query, write))
+  }
+
   // Searching every list takes several times as long as the rest, so it's only done if it can help.
   flight_needs = @flights.map((fetch, _) => need_of(fetch.query, write))
-  result_needs = @results.map((query, _) => need_of(query, write))
   needs_facts = flight_needs.has(:old_values) or result_needs.has(:old_values)
   facts = if needs_facts { facts_about(write, @results) } else { none }
   prove every query: Query, by_hand: Write, before: Table, after: Table {
@@ -371,6 +378,22 @@ pub fn Cache.report(edit self, write: Write) -> ignorable List<Notice> {
   notices
 }
 
+fn any_list_contradicts(results: Map<Query, Answer>, needs: [Need], write: Write) -> Bool {
+  proved require needs.size == results.size
+  proved require every at in 0..needs.size { needs[at] == need_of(results.key_at(at), write) }
+  claim result == any list: Query { contradicts(list, results.get(list), write) }
+
+  for at, need in needs {
+    if need != :unreached
+        and results.value_at(at) is :rows(rows)
+        and is_at_odds(results.key_at(at), rows, write) {
+      return true
+    }
+  }
+
+  false
+}
+
 fn add_to_flights(edit flights: Map<Fetch, Flight>, needs: [Need], write: Write, facts: Facts?) {
   proved require adds_to(filled(write, facts), write), needs.size == flights.size
   proved require every at in 0..needs.size { needs[at] == need_of(flights.key_at(at).query, write) }
@@ -388,7 +411,7 @@ fn add_to_flights(edit flights: Map<Fetch, Flight>, needs: [Need], write: Write,
       }
     }
 
-    if needs[at] != :outside { flight.missed.add(fetch.query, write, facts) }
+    if needs[at] != :unreached { flight.missed.add(fetch.query, write, facts) }
     at += 1
   }
 }
@@ -464,7 +487,7 @@ fn follow(edit answer: Answer, query: Query, need: Need, write: Write, facts: Fa
     }
   }
 
-  if need == :outside { return :kept }
+  if need == :unreached { return :kept }
   change = change_for(query, write, facts) else return :kept
   outcome = answer.apply(query, change)
   prove every other: Write, before: Table, after: Table {

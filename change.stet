@@ -2,10 +2,11 @@
 
 part proofs/narrowing
 
+import ./contradiction { reaches }
 import ./facts { Clues, Facts, filled }
 import ./meaning {
-  Table, adds_to, is_in, is_known_outside, is_part_of, is_true_of, looks_same, is_plain_edit,
-  tells_end, tells_start, leaves_alone,
+  Table, adds_to, could_change, is_in, is_known_outside, is_part_of, is_true_of, looks_same,
+  is_plain_edit, tells_end, tells_start, leaves_alone,
 }
 import ./query { Condition, Query }
 import ./record { Record, id_field }
@@ -132,19 +133,17 @@ pub fn change_for(query: Query, write: Write, facts: Facts? = none) -> Change? {
 }
 
 // What a write, as the app gave it, leaves to be found out for a query. It needs :nothing if the
-// lists could add nothing that matters, and is :outside if the query can be skipped altogether.
-pub type Need = outside | nothing | old_values
+// lists could add nothing that matters, and is :unreached if the write couldn't change the query.
+pub type Need = unreached | nothing | old_values
 
 pub fn need_of(query: Query, write: Write) -> Need {
-  claim if result == :outside { not may_affect(query, write) }
+  claim (result != :unreached) == could_change(query, write)
+  claim if result == :unreached { not may_affect(query, write) }
   claim if result != :old_values {
     gives_old_values(query, write) or not may_affect(query, write)
   }
 
-  no_clues = Clues()
-  may_be_in = query.table == write.table
-    and (could_start_in(query, write, no_clues) or could_end_in(query, write, no_clues))
-  if not may_be_in { return :outside }
+  if not reaches(query, write) { return :unreached }
   if gives_old_values(query, write) or not may_affect(query, write) {
     :nothing
   } else {

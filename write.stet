@@ -74,12 +74,14 @@ pub fn Write.rest_unchanged(take self, except: [Str] = []) -> Write {
 
 // Whether a field is known to have kept its value, if the record was there on both sides.
 internal fn Write.keeps(self, field: Str) -> Bool {
-  if @after.get(field) is some(value) { return @before.get(field) == value }
-  if @amounts.has(field) {
-    return @sum_for(field) is some(sum) and @before.get(field) == sum
-  }
+  @keeps_without_sums(field)
+    or (@sum_for(field) is some(sum) and @before.get(field) == sum and @after.get(field) is none)
+}
 
-  @also_changed is some(fields) and not fields.has(field)
+// The same, but no amount shows that, even one of 0.
+internal fn Write.keeps_without_sums(self, field: Str) -> Bool {
+  if @after.get(field) is some(value) { return @before.get(field) == value }
+  not @amounts.has(field) and @also_changed is some(fields) and not fields.has(field)
 }
 
 // A field's value after the write, if that's known.

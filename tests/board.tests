@@ -36,7 +36,13 @@ pub fn holding(results: [(Query, Answer)]) -> Cache {
 // A fresh list's titles, each with its votes if the list has them, or else none.
 pub fn shown(cache: Cache, list: Query) -> Text? {
   some(:rows(rows)) = cache.get(list) else return none
-  rows.map(row => [row.get("title"), row.get("votes")].filter_map(value => value.map(v => "{v}")).join(" ")).join(", ")
+  rows
+    .map(
+      row => [row.get("title"), row.get("votes")]
+        .filter_map(value => value.map(v => "{v}"))
+        .join(" ")
+    )
+    .join(", ")
 }
 
 pub fn patched(query: Query) -> Notice { Notice { query, outcome: :patched } }

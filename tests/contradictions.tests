@@ -118,3 +118,30 @@ test "a repeated write that no list contradicts is believed" {
   for _ in 0..2 { cache.report(delete_dry()) }
   expect cache.get(open().count()) == :count(1)
 }
+
+test "a list with no conditions contradicts a write to a record that it lacks, unless it's full" {
+  (list, is_full) = each((titles(), false), (titles().first(5), false), (titles().first(4), true))
+  var cache = holding([(list, all_tasks())])
+  write =
+    each(Write.delete("tasks", Record(9)), update(Record(9), Record(9).having("title", "Air")))
+  expect cache.report(write) == if is_full { [] } else { [discarded(list)] }
+}
+
+test "a contradicted write reaches a count whose field it touches, wherever the number ends up" {
+  count = with_votes(1).count()
+  var cache = holding([(ranked(), all_tasks()), (count, :count(3))])
+  write = each(update(votes(7), votes(8)), vote(votes(7), 0))
+  expect cache.report(write) == [discarded(ranked()), discarded(count)]
+}
+
+test "a list contradicts an old number that fails its range, even if the sum would too" {
+  var cache = holding([(with_votes(4), :rows([wash(), dry()]))])
+  expect cache.report(vote(votes(1))) == [discarded(with_votes(4))]
+}
+
+test "a list that a write leaves alone doesn't contradict it, but still stops it being filled in" {
+  tallies = Query("tasks").using(["votes"])
+  var cache = holding([(titles(), all_tasks()), (tallies, all_tasks())])
+  expect cache.report(vote(votes(4).having("title", "Air"))) == [patched(tallies)]
+  expect cache.report(vote(Record(2).having("title", "Air"))) == [discarded(tallies)]
+}

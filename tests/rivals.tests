@@ -147,8 +147,14 @@ fn Race.write(edit self) {
   }
 }
 
-// Two lists that disagree about the row keep the write from being filled in.
+// Two lists that disagree about the row keep the write from being filled in. An insert has nothing
+// to fill in, and they would contradict it.
 fn report_unfilled(edit cache: Cache, event: Event, write: Write) {
+  if event.told_before is none {
+    cache.report(write)
+    return
+  }
+
   lists = [1, 2].map(limit => Query(write.table).using(["decoy"]).first(limit))
   for at, list in lists {
     load(edit cache, list, :rows([record([event.id], []).having("decoy", at)]))
