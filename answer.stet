@@ -6,6 +6,7 @@ import ./change { Change, Moves }
 import ./meaning { Table, drops_off, is_answer, is_in_order, is_list }
 import ./query { Query, precedes }
 import ./record { Record }
+import ./value { Value }
 
 pub type Answer = rows(List<Record>) | count(Size)
 
@@ -57,9 +58,21 @@ internal spec fn Answer.survives_less(
   change.narrows(other) and other.leads(query, before, after) and @survives(query, other)
 }
 
+// The position of a record's row, if this is a list that has it.
+internal fn Answer.place_of(self, id: Value) -> Size? {
+  :rows(rows) = self else return none
+  rows.find_where(row => row.id == id)
+}
+
 // Patches the answer if it's certain what the query now returns. If the outcome is :discarded, the
 // answer mustn't be used again.
 internal fn Answer.apply(edit self, query: Query, change: Change) -> Outcome {
+  @apply_at(@place_of(change.after.id), query, change)
+}
+
+// Does the same, for a caller that has already looked for the record's row.
+internal fn Answer.apply_at(edit self, place: Size?, query: Query, change: Change) -> Outcome {
+  proved require place == @place_of(change.after.id)
   claim if result != :patched { identical(self, old self) }
   claim (result != :discarded) == (old self).survives(query, change)
   claim every before: Table, after: Table {
@@ -91,7 +104,7 @@ internal fn Answer.apply(edit self, query: Query, change: Change) -> Outcome {
 
   match edit self {
     :count(count) => apply_to_count(edit count, change.moves)
-    :rows(rows) => apply_to_rows(edit rows, query, change)
+    :rows(rows) => apply_to_rows(edit rows, place, query, change)
   }
 }
 
@@ -109,7 +122,8 @@ fn apply_to_count(edit count: Size, moves: Moves) -> Outcome {
   :patched
 }
 
-fn apply_to_rows(edit rows: List<Record>, query: Query, change: Change) -> Outcome {
+fn apply_to_rows(edit rows: List<Record>, place: Size?, query: Query, change: Change) -> Outcome {
+  proved require place == rows.find_where(row => row.id == change.after.id)
   claim every before: Table, after: Table {
     if is_list(query, before, old rows) and change.leads(query, before, after) {
       result == :discarded or is_list(query, after, rows)
@@ -129,7 +143,7 @@ fn apply_to_rows(edit rows: List<Record>, query: Query, change: Change) -> Outco
     patch_is_found(old rows, query, change, before, after)
   }
 
-  match take patch_for(rows, query, change) {
+  match take patch_at(rows, place, query, change) {
     :keep => return :kept
     :discard => return :discarded
     :remove(at) => _ = rows.remove(at)
@@ -146,10 +160,15 @@ fn apply_to_rows(edit rows: List<Record>, query: Query, change: Change) -> Outco
 // A new row goes wherever the sort order puts it, even if it replaces another.
 type Patch = keep | discard | remove(Size) | insert(Record) | replace(Size, Record)
 
+// Claims use this, so that they needn't name the row's place.
+fn patch_for(rows: [Record], query: Query, change: Change) -> Patch {
+  patch_at(rows, rows.find_where(row => row.id == change.after.id), query, change)
+}
+
 // The rows say whether the record was in, which the write may not have known. A full page only says
 // so of the records that it lists.
-fn patch_for(rows: [Record], query: Query, change: Change) -> Patch {
-  match rows.find_where(row => row.id == change.after.id) {
+fn patch_at(rows: [Record], place: Size?, query: Query, change: Change) -> Patch {
+  match place {
     some(at) => patch_for_listed(rows, at, query, change)
     none if query.is_full_at(rows.size) => patch_beyond_page(rows, query, change)
     none => patch_for_unlisted(query, change)

@@ -350,14 +350,14 @@ pub fn Cache.report(edit self, write: Write) -> ignorable List<Notice> {
   }
 
   // Nobody can tell whether the write or the list is wrong, so neither is believed.
-  result_needs = @results.map((query, _) => need_of(query, write))
-  if any_list_contradicts(@results, result_needs, write) {
+  looks = @results.map((query, answer) => look_at(query, answer, write))
+  if any_list_contradicts(@results, looks, write) {
     return @discard_where(query => reaches(query, write))
   }
 
   // Searching every list takes several times as long as the rest, so it's only done if it can help.
   flight_needs = @flights.map((fetch, _) => need_of(fetch.query, write))
-  needs_facts = flight_needs.has(:old_values) or result_needs.has(:old_values)
+  needs_facts = flight_needs.has(:old_values) or looks.any(look => look.need == :old_values)
   facts = if needs_facts { facts_about(write, @results) } else { none }
   prove every query: Query, by_hand: Write, before: Table, after: Table {
     if (old self).survives_by_hand(query, write, by_hand, before, after) {
@@ -373,22 +373,27 @@ pub fn Cache.report(edit self, write: Write) -> ignorable List<Notice> {
   }
 
   add_to_flights(edit @flights, flight_needs, write, facts)
-  notices = apply_to_results(edit @results, result_needs, write, facts)
+  notices = apply_to_results(edit @results, looks, write, facts)
   remove_discarded(edit @results, notices)
   notices
 }
 
-fn any_list_contradicts(results: Map<Query, Answer>, needs: [Need], write: Write) -> Bool {
-  proved require needs.size == results.size
-  proved require every at in 0..needs.size { needs[at] == need_of(results.key_at(at), write) }
+// What a write needs for one result, and where that lists its record, if the write reaches it. A
+// long list is slow to search, so one search serves both to check the write and to patch the list.
+type Look { need: Need, place: Size? }
+
+fn look_at(query: Query, answer: Answer, write: Write) -> Look {
+  need = need_of(query, write)
+  Look { need, place: if need == :unreached { none } else { answer.place_of(write.after.id) } }
+}
+
+fn any_list_contradicts(results: Map<Query, Answer>, looks: [Look], write: Write) -> Bool {
+  proved require are_looks_at(looks, results, write)
   claim result == any list: Query { contradicts(list, results.get(list), write) }
 
-  for at, need in needs {
-    if need != :unreached
-        and results.value_at(at) is :rows(rows)
-        and is_at_odds(results.key_at(at), rows, write) {
-      return true
-    }
+  for at, look in looks {
+    if look.need == :unreached { continue }
+    if is_at_odds(results.key_at(at), results.value_at(at), look.place, write) { return true }
   }
 
   false
@@ -418,12 +423,11 @@ fn add_to_flights(edit flights: Map<Fetch, Flight>, needs: [Need], write: Write,
 
 fn apply_to_results(
   edit results: Map<Query, Answer>,
-  needs: [Need],
+  looks: [Look],
   write: Write,
   facts: Facts?,
 ) -> List<Notice> {
-  proved require adds_to(filled(write, facts), write), needs.size == results.size
-  proved require every at in 0..needs.size { needs[at] == need_of(results.key_at(at), write) }
+  proved require adds_to(filled(write, facts), write), are_looks_at(looks, results, write)
   claim every query: Query {
     has_followed(
       query,
@@ -460,7 +464,7 @@ fn apply_to_results(
       }
     }
 
-    outcome = follow(edit answer, query, needs[at], write, facts)
+    outcome = follow(edit answer, query, looks[at], write, facts)
     if outcome != :kept { notices.push(Notice { query, outcome }) }
     at += 1
   }
@@ -468,8 +472,8 @@ fn apply_to_results(
   notices
 }
 
-fn follow(edit answer: Answer, query: Query, need: Need, write: Write, facts: Facts?) -> Outcome {
-  proved require adds_to(filled(write, facts), write), need == need_of(query, write)
+fn follow(edit answer: Answer, query: Query, look: Look, write: Write, facts: Facts?) -> Outcome {
+  proved require adds_to(filled(write, facts), write), is_look_at(look, query, answer, write)
   claim has_followed(query, write, facts, old answer, answer, result) by {
     prove every before: Table, after: Table {
       if is_answer(query, before, old answer)
@@ -487,9 +491,9 @@ fn follow(edit answer: Answer, query: Query, need: Need, write: Write, facts: Fa
     }
   }
 
-  if need == :unreached { return :kept }
+  if look.need == :unreached { return :kept }
   change = change_for(query, write, facts) else return :kept
-  outcome = answer.apply(query, change)
+  outcome = answer.apply_at(look.place, query, change)
   prove every other: Write, before: Table, after: Table {
     if is_answer(query, before, old answer)
         and is_filled_step(query, write, facts, before, after)

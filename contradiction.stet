@@ -1,6 +1,7 @@
 // Notices when a write and a fresh list can't both be right. This only goes by the write's own
 // values, since nothing that's filled in or added up can be trusted until that's ruled out.
 
+import ./answer { Answer }
 import ./meaning { contradicts, could_change }
 import ./query { Condition, Query }
 import ./record { Record }
@@ -15,16 +16,18 @@ pub fn reaches(query: Query, write: Write) -> Bool {
     and not keeps_all_of(query, write)
 }
 
-// Whether a list's rows contradict a write that reaches it.
-pub fn is_at_odds(query: Query, rows: [Record], write: Write) -> Bool {
-  proved require could_change(query, write)
-  claim result == contradicts(query, :rows(rows), write)
+// Whether a result contradicts a write that reaches it. `place` is where it lists the record.
+pub fn is_at_odds(query: Query, answer: Answer, place: Size?, write: Write) -> Bool {
+  proved require could_change(query, write), place == answer.place_of(write.after.id)
+  claim result == contradicts(query, answer, write)
 
-  row = rows.first_where(each => each.id == write.after.id) else {
+  :rows(rows) = answer else return false
+  at = place else {
     // The record may lie beyond the end of a full page.
     return not query.is_full_at(rows.size) and starts_inside(query, write)
   }
 
+  row = rows[at]
   starts_outside(query, write) or query.fields.any(field => {
     write.before.get(field) is some(given) and row.get(field) is some(listed) and given != listed
   })

@@ -28,6 +28,11 @@ fn delay(number: Int) -> Write {
   Write.update("tasks", record, record).adding("due", row_count).rest_unchanged()
 }
 
+// Adds a task to the end of its lists.
+fn add_last(number: Int) -> Write {
+  Write.insert("tasks", task(row_count + number, 10 * row_count + number))
+}
+
 fn delete_by_id(id: Int) -> Write { Write.delete("tasks", Record(id)) }
 
 fn time_writes(edit cache: Cache, label: Str, write_for: fn(Int) -> Write) {
@@ -69,4 +74,5 @@ fn main() {
   Console.print("its reply, {arrival} after {write_count} writes: {Clock.monotonic() - start}")
   time_writes(edit long, "that list, only new values", hurry_from_feed)
   time_writes(edit long, "that list, only an amount", delay)
+  time_writes(edit long, "that list, an insert at its end", add_last)
 }

@@ -7,6 +7,17 @@ spec fn outcome_in(notices: [Notice], query: Query) -> Outcome {
   if notices.has(Notice { query, outcome: :patched }) { :patched } else { :kept }
 }
 
+spec fn is_look_at(look: Look, query: Query, answer: Answer, write: Write) -> Bool {
+  look.need == need_of(query, write)
+    and if look.need != :unreached { look.place == answer.place_of(write.after.id) }
+}
+
+spec fn are_looks_at(looks: [Look], results: Map<Query, Answer>, write: Write) -> Bool {
+  looks.size == results.size and every at in 0..looks.size {
+    is_look_at(looks[at], results.key_at(at), results.value_at(at), write)
+  }
+}
+
 // Whether a remembered result, if there was one, has been brought up to date with a write.
 spec fn has_followed(
   query: Query,
