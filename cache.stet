@@ -295,7 +295,9 @@ pub fn Cache.report(edit self, write: Write) -> ignorable List<Notice> {
 
   // A write that's known to be outside a query leaves its result as it was.
   claim every query: Query {
-    if is_known_outside(query, write) { identical(@get(query), (old self).get(query)) }
+    if is_known_outside(query, write) and not (old self).distrusts(query, write) {
+      identical(@get(query), (old self).get(query))
+    }
   }
 
   // If the write says enough, the result is still fresh, so it has been patched if it had to be.
@@ -338,13 +340,17 @@ pub fn Cache.report(edit self, write: Write) -> ignorable List<Notice> {
   }
 
   claim every fetch: Fetch {
-    if (old self).has_missed_nothing(fetch) and is_known_outside(fetch.query, write) {
+    if (old self).has_missed_nothing(fetch)
+        and is_known_outside(fetch.query, write)
+        and not (old self).distrusts(fetch.query, write) {
       @has_missed_nothing(fetch)
     }
   }
 
   claim every fetch: Fetch {
-    if (old self).knows_what_was_missed(fetch) and says_enough_for_reply(fetch.query, write) {
+    if (old self).knows_what_was_missed(fetch)
+        and says_enough_for_reply(fetch.query, write)
+        and not (old self).distrusts(fetch.query, write) {
       @knows_what_was_missed(fetch)
     }
   }
@@ -352,6 +358,7 @@ pub fn Cache.report(edit self, write: Write) -> ignorable List<Notice> {
   // Nobody can tell whether the write or the list is wrong, so neither is believed.
   looks = @results.map((query, answer) => look_at(query, answer, write))
   if any_list_contradicts(@results, looks, write) {
+    proof contradiction_needs_an_error(self, write)
     return @discard_where(query => reaches(query, write))
   }
 
@@ -359,6 +366,13 @@ pub fn Cache.report(edit self, write: Write) -> ignorable List<Notice> {
   flight_needs = @flights.map((fetch, _) => need_of(fetch.query, write))
   needs_facts = flight_needs.has(:old_values) or looks.any(look => look.need == :old_values)
   facts = if needs_facts { facts_about(write, @results) } else { none }
+  proof filling_says_no_less(write, filled(write, facts))
+  prove every query: Query, before: Table, after: Table {
+    if (old self).fills_truly(query, write, before) and is_step(query, write, before, after) {
+      is_filled_step(query, write, facts, before, after)
+    }
+  }
+
   prove every query: Query, by_hand: Write, before: Table, after: Table {
     if (old self).survives_by_hand(query, write, by_hand, before, after) {
       not may_affect(query, write)
@@ -671,6 +685,8 @@ fn Cache.discard_where(edit self, is_stale: fn(Query) -> Bool) -> List<Notice> {
       @has_spared(query, old self, result)
     }
   }
+
+  claim every notice in result { notice.outcome == :discarded }
 
   for fetch, edit flight in @flights {
     invariant every each: Fetch {

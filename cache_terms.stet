@@ -24,6 +24,11 @@ pub spec fn Cache.is_contradicted(self, write: Write) -> Bool {
   any list: Query { contradicts(list, @get(list), write) }
 }
 
+// Whether the write is contradicted, and could change the query.
+pub spec fn Cache.distrusts(self, query: Query, write: Write) -> Bool {
+  could_change(query, write) and @is_contradicted(write)
+}
+
 // Whether the write or a fresh list gives a field this old value.
 pub spec fn Cache.has_old_value(self, write: Write, field: Text, value: Value) -> Bool {
   if write.before.get(field) is some(given) { return given == value }

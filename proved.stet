@@ -4,7 +4,9 @@ part plain_terms, proofs/running
 
 import ./answer { Answer }
 import ./cache { Arrival, Cache, Fetch, FetchEnded, Notice }
-import ./meaning { Table, is_answer, is_known_outside, is_step, says_enough_for_reply }
+import ./meaning {
+  Table, could_change, is_answer, is_known_outside, is_step, says_enough_for_reply,
+}
 import ./pending { PendingWrite }
 import ./query { Condition, Query }
 import ./value { Value }
@@ -14,6 +16,19 @@ import ./write { Write }
 spec fn is_history(query: Query, writes: [Write], tables: [Table]) -> Bool {
   tables.size == writes.size + 1
     and every i, write in writes { is_step(query, write, tables[i], tables[i + 1]) }
+}
+
+// Lists that are right never contradict a write that's true, so nothing is discarded for that.
+pub proof fn true_write_is_trusted(
+  cache: Cache,
+  query: Query,
+  write: Write,
+  before: Table,
+  after: Table,
+) {
+  claim if cache.is_all_right(query.table, before) and is_step(query, write, before, after) {
+    not cache.distrusts(query, write)
+  }
 }
 
 // Starts a fetch, and reports any number of writes, with the reply arriving partway through them.
@@ -47,6 +62,7 @@ pub fn fetch_among_writes(
     }
 
     prove cache.fills_truly(query, writes[at], tables[at])
+    proof true_write_is_trusted(cache, query, writes[at], tables[at], tables[at + 1])
     cache.report(writes[at])
     prove cache.is_ready(fetch, tables[0], tables[at + 1])
   }
@@ -61,21 +77,44 @@ pub fn fetch_among_writes(
   }
 }
 
+// Whether the query's table went through these states, and the cache was right about the first.
+spec fn hears_truth(cache: Cache, query: Query, writes: [Write], tables: [Table]) -> Bool {
+  is_history(query, writes, tables) and cache.is_all_right(query.table, tables[0])
+}
+
+// Whether each write is known to be outside the query. If it takes a sum to know that, the writes
+// have to be true, or a list might contradict one.
+spec fn are_outside(cache: Cache, query: Query, writes: [Write], tables: [Table]) -> Bool {
+  (every write in writes { is_known_outside(query, write) })
+    and (hears_truth(cache, query, writes, tables)
+      or every write in writes { not could_change(query, write) })
+}
+
 // No number of writes that are known to be outside a query can cost it its reply.
 pub fn fetch_among_outside_writes(
   edit cache: Cache,
   query: Query,
   writes: [Write],
   reply: Answer,
+  tables: ProofOnly<List<Table>>,
 ) -> Arrival {
-  proved require every write in writes { is_known_outside(query, write) }
+  spec is_true = hears_truth(old cache, query, writes, tables)
+
+  proved require are_outside(cache, query, writes, tables)
   claim if succeeds {
     result == if (old cache).has_nothing_pending(query.table) { :kept } else { :held }
   }
 
   fetch = cache.start_fetch(query)
-  for write in writes {
+  for at, write in writes {
     invariant cache.has_missed_nothing(fetch)
+    invariant if is_true { cache.is_all_right(query.table, tables[at]) }
+
+    prove if is_true {
+      cache.fills_truly(query, write, tables[at]) and not cache.distrusts(query, write)
+    } by {
+      true_write_is_trusted(cache, query, write, tables[at], tables[at + 1])
+    }
 
     cache.report(write)
   }
@@ -90,9 +129,12 @@ pub fn held_among_outside_writes(
   writes: [Write],
   arrival: Size,
   reply: Answer,
+  tables: ProofOnly<List<Table>>,
 ) -> List<Notice> {
+  spec is_true = hears_truth(old cache, query, writes, tables)
+
   require arrival <= writes.size
-  proved require every write in writes { is_known_outside(query, write) }
+  proved require are_outside(cache, query, writes, tables)
   proved require cache.has_nothing_pending(query.table)
 
   claim if any table: Table { is_answer(query, table, reply) } {
@@ -101,20 +143,34 @@ pub fn held_among_outside_writes(
 
   sent = cache.start_write(query.table)
   fetch = cache.start_fetch(query)
-  for write in writes[..arrival] {
+  for at in 0..arrival {
     invariant cache.has_missed_nothing(fetch) and cache.held_reply(fetch) is none
+    invariant if is_true { cache.is_all_right(query.table, tables[at]) }
     invariant every each: PendingWrite {
       (cache.is_pending(each) and each.table == query.table) == (each == sent)
     }
 
-    cache.report(write)
+    prove if is_true {
+      cache.fills_truly(query, writes[at], tables[at]) and not cache.distrusts(query, writes[at])
+    } by {
+      true_write_is_trusted(cache, query, writes[at], tables[at], tables[at + 1])
+    }
+
+    cache.report(writes[at])
   }
 
   _ = cache.finish_fetch(fetch, reply)
-  for write in writes[arrival..] {
+  for at in arrival..writes.size {
     invariant cache.has_missed_nothing(fetch) and cache.waits_only_for(fetch, sent)
+    invariant if is_true { cache.is_all_right(query.table, tables[at]) }
 
-    cache.report(write)
+    prove if is_true {
+      cache.fills_truly(query, writes[at], tables[at]) and not cache.distrusts(query, writes[at])
+    } by {
+      true_write_is_trusted(cache, query, writes[at], tables[at], tables[at + 1])
+    }
+
+    cache.report(writes[at])
   }
 
   cache.finish_write(sent)

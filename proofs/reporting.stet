@@ -2,6 +2,8 @@
 
 part of cache
 
+import ../record { Record }
+
 spec fn outcome_in(notices: [Notice], query: Query) -> Outcome {
   if notices.has(Notice { query, outcome: :discarded }) { return :discarded }
   if notices.has(Notice { query, outcome: :patched }) { :patched } else { :kept }
@@ -80,6 +82,38 @@ spec fn has_taken_in(
         second.missed.leads(query, seen, after)
       }
     }
+}
+
+// No list that's right contradicts a write that's true. So a contradicted write can only be a true
+// account for another table, whose results it leaves right.
+proof fn contradiction_needs_an_error(cache: Cache, write: Write) {
+  require cache.is_contradicted(write)
+  claim every query: Query, before: Table, after: Table {
+    if cache.fills_truly(query, write, before) and is_step(query, write, before, after) {
+      query.table != write.table
+    }
+  }
+
+  claim every query: Query, before: Table, after: Table {
+    if query.table != write.table
+        and is_step(query, write, before, after)
+        and cache.is_right(query, before) {
+      cache.is_right(query, after)
+    }
+  } by {
+    if cache.get(query) is some(answer) { meaning.answers_carry_over(query, before, after, answer) }
+  }
+}
+
+proof fn filling_says_no_less(write: Write, fuller: Write) {
+  require adds_to(fuller, write)
+  claim every query: Query, answer: Answer, now: Record? {
+    if says_enough(query, answer, write, now) { says_enough(query, answer, fuller, now) }
+  }
+
+  claim every query: Query {
+    if says_enough_for_reply(query, write) { says_enough_for_reply(query, fuller) }
+  }
 }
 
 // Nothing that the app could read from the lists is missing from a write that was filled in.
