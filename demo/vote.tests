@@ -1,4 +1,4 @@
-import stale { Answer, Query }
+import stale { Answer, Fetch, Query }
 
 const readme: [u8] = embed "../README.md"
 const source: [u8] = embed "vote.stet"
@@ -34,4 +34,52 @@ test "a vote counts once, when a reply shows it before the app hears that it was
   _ = cache.finish_fetch(fetch, ranking(5))
   report_vote(edit cache, 2)
   expect cache.get(ranked()) == ranking(5)
+}
+
+// How a vote ends. One that gets no answer may or may not have been counted.
+type Fate = counted | refused | counted_with_no_answer | lost
+
+data Ballot { fate: Fate, has_reached_server: Bool = false }
+
+fn Ballot.is_counted(self) -> Bool { @fate is :counted | :counted_with_no_answer }
+
+data Request { fetch: Fetch, reply: Answer? = none }
+
+// Each vote and each fetch takes two steps to end: the server gets it, and then the app hears back.
+type Step = send(Fate) | advance_vote(u8) | start_fetch | advance_fetch(u8)
+
+test "however votes and fetches overlap or fail, a fresh list has each ended vote once" (
+  steps: List<Step>,
+) {
+  var cache = Cache("1"), ballots = List<Ballot>(), requests = List<Request>()
+  var on_server = 4, ended = 4
+  _ = cache.finish_fetch(cache.start_fetch(ranked()), ranking(4))
+
+  for step in steps {
+    match step {
+      :send(fate) => ballots.push(Ballot { fate })
+      :advance_vote(which) => if not ballots.is_empty() {
+        ballot = ballots.remove(Int(which) % ballots.size)
+        if ballot.has_reached_server {
+          if ballot.fate == :counted { report_vote(edit cache, 2) }
+          ended += Int(ballot.is_counted())
+        } else {
+          on_server += Int(ballot.is_counted())
+          ballots.push(Ballot { ..ballot, has_reached_server: true })
+        }
+      }
+      :start_fetch => requests.push(Request { fetch: cache.start_fetch(ranked()) })
+      :advance_fetch(which) => if not requests.is_empty() {
+        request = requests.remove(Int(which) % requests.size)
+        if request.reply is some(reply) {
+          arrival = cache.finish_fetch(request.fetch, reply)
+          if ballots.is_empty() { expect arrival != :held }
+        } else {
+          requests.push(Request { ..request, reply: ranking(on_server) })
+        }
+      }
+    }
+
+    if cache.get(ranked()) is some(answer) { expect answer == ranking(ended) }
+  }
 }
