@@ -31,17 +31,21 @@ test "a vote counts once, when a reply shows it before the app hears that it was
   _ = cache.finish_fetch(cache.start_fetch(ranked()), ranking(4))
   fetch = cache.start_fetch(ranked())
 
+  sent = start_vote(edit cache)
   _ = cache.finish_fetch(fetch, ranking(5))
-  report_vote(edit cache, 2)
+  _ = finish_vote(edit cache, sent, 2, :counted)
   expect cache.get(ranked()) == ranking(5)
 }
 
 // How a vote ends. One that gets no answer may or may not have been counted.
-type Fate = counted | refused | counted_with_no_answer | lost
+table Fate               | is_counted: Bool | heard: Heard {
+  counted                | true             | :counted
+  refused                | false            | :refused
+  counted_with_no_answer | true             | :no_answer
+  lost                   | false            | :no_answer
+}
 
-data Ballot { fate: Fate, has_reached_server: Bool = false }
-
-fn Ballot.is_counted(self) -> Bool { @fate is :counted | :counted_with_no_answer }
+data Ballot { sent: PendingWrite, fate: Fate, has_reached_server: Bool = false }
 
 data Request { fetch: Fetch, reply: Answer? = none }
 
@@ -57,14 +61,14 @@ test "however votes and fetches overlap or fail, a fresh list has each ended vot
 
   for step in steps {
     match step {
-      :send(fate) => ballots.push(Ballot { fate })
+      :send(fate) => ballots.push(Ballot { sent: start_vote(edit cache), fate })
       :advance_vote(which) => if not ballots.is_empty() {
         ballot = ballots.remove(Int(which) % ballots.size)
         if ballot.has_reached_server {
-          if ballot.fate == :counted { report_vote(edit cache, 2) }
-          ended += Int(ballot.is_counted())
+          _ = finish_vote(edit cache, ballot.sent, 2, ballot.fate.heard)
+          ended += Int(ballot.fate.is_counted)
         } else {
-          on_server += Int(ballot.is_counted())
+          on_server += Int(ballot.fate.is_counted)
           ballots.push(Ballot { ..ballot, has_reached_server: true })
         }
       }
