@@ -21,8 +21,10 @@ pub type Missed {
   // is none until the two orders can differ.
   filled_order: Set<Value>? = none,
   // Whether there were also writes that nobody could describe.
-  internal has_gap: Bool = false,
+  internal readonly has_gap: Bool = false,
 }
+  // No reply can catch up across a gap, so nothing is kept for one.
+  claim if @has_gap { @changes.is_empty() and @filled_order is none }
 
 // Whether a reply that was read from the table `seen` can catch up with the table `now`.
 pub spec fn Missed.leads(self, query: Query, seen: Table, now: Table) -> Bool {
