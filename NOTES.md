@@ -32,6 +32,8 @@ None.
     fetched again, and all else is as it was. This outranks rules 11, 12 and 14.
 17. If my writes and replies are true, looking for contradictions changes no result or notice, and a
     write is about as quick as it would be without it.
+18. Once a discard or a contradicted write has spoiled a fetch's reply, the fetch takes no memory for
+    writes, earlier or later.
 
 ## Other rules
 - Two queries share a result only if they have the same conditions and fields, in the same order,

@@ -134,7 +134,7 @@ pub spec fn Cache.knows_what_was_missed(self, fetch: Fetch) -> Bool {
   @flights.get(fetch) is some(flight) and flight.missed.is_known(fetch.query)
 }
 
-// Whether a fetch has missed writes that nobody could describe, so that no reply to it can be used.
+// Whether a fetch has missed a discard or a contradicted write, so that no reply to it can be used.
 pub spec fn Cache.is_spoiled(self, fetch: Fetch) -> Bool {
   @flights.get(fetch) is some(flight) and flight.missed.has_gap
 }

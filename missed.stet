@@ -20,7 +20,7 @@ pub type Missed {
   // would have no entry for a record until a write made a difference with those values known. This
   // is none until the two orders can differ.
   filled_order: Set<Value>? = none,
-  // Whether there were also writes that nobody could describe.
+  // Whether there were also writes that nobody could describe, or that a list contradicted.
   internal readonly has_gap: Bool = false,
 }
   // No reply can catch up across a gap, so nothing is kept for one.
@@ -76,6 +76,8 @@ pub fn Missed.add(edit self, query: Query, write: Write, facts: Facts? = none) {
     }
   }
 
+  if @has_gap { return }
+
   // A change is kept even if the facts show that it made no difference, since it may say where the
   // record ended up, which an earlier or a later write leaves unknown.
   latest = change_for(query, write, facts) else return
@@ -92,7 +94,7 @@ pub fn Missed.add(edit self, query: Query, write: Write, facts: Facts? = none) {
   @changes[id] = or_already_seen(whole)
 }
 
-pub fn Missed.add_gap(edit self) { @has_gap = true }
+pub fn Missed.add_gap(edit self) { self = Missed { has_gap: true } }
 
 // Brings a reply up to date. If the outcome is :discarded, the reply mustn't be used.
 pub fn Missed.catch_up(self, query: Query, edit reply: Answer) -> Outcome {
