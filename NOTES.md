@@ -1,7 +1,10 @@
 # Notes
 
 ## Open questions
-None.
+- Is one exception to the speed in rule 17 acceptable? A list that a write could change has to be
+  searched, even if a sum or the new value shows that it needs no patch. An amount for the field that
+  10,000 lists test takes about 2 ms, where it would take 1 ms. Avoiding that needs an index of rows
+  by id, which every list would pay for in memory, so there's none.
 
 ## Rules that must always hold
 1. A fresh result is what my query would return after all the writes that I've reported, even when

@@ -430,7 +430,7 @@ fn add_to_flights(edit flights: Map<Fetch, Flight>, needs: [Need], write: Write,
       }
     }
 
-    if needs[at] != :unreached { flight.missed.add(fetch.query, write, facts) }
+    if needs[at] is :nothing | :old_values { flight.missed.add(fetch.query, write, facts) }
     at += 1
   }
 }
@@ -505,7 +505,7 @@ fn follow(edit answer: Answer, query: Query, look: Look, write: Write, facts: Fa
     }
   }
 
-  if look.need == :unreached { return :kept }
+  if look.need is :unreached | :outside { return :kept }
   change = change_for(query, write, facts) else return :kept
   outcome = answer.apply_at(look.place, query, change)
   prove every other: Write, before: Table, after: Table {

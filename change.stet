@@ -134,16 +134,22 @@ pub fn change_for(query: Query, write: Write, facts: Facts? = none) -> Change? {
 
 // What a write, as the app gave it, leaves to be found out for a query. It needs :nothing if the
 // lists could add nothing that matters, and is :unreached if the write couldn't change the query.
-pub type Need = unreached | nothing | old_values
+// If it takes a sum to show that the record is :outside, that holds unless a list contradicts it.
+pub type Need = unreached | outside | nothing | old_values
 
 pub fn need_of(query: Query, write: Write) -> Need {
   claim (result != :unreached) == could_change(query, write)
-  claim if result == :unreached { not may_affect(query, write) }
+  claim if result is :unreached | :outside { not may_affect(query, write) }
   claim if result != :old_values {
     gives_old_values(query, write) or not may_affect(query, write)
   }
 
   if not reaches(query, write) { return :unreached }
+  no_clues = Clues()
+  if not (could_start_in(query, write, no_clues) or could_end_in(query, write, no_clues)) {
+    return :outside
+  }
+
   if gives_old_values(query, write) or not may_affect(query, write) {
     :nothing
   } else {

@@ -33,6 +33,12 @@ fn add_last(number: Int) -> Write {
   Write.insert("tasks", task(row_count + number, 10 * row_count + number))
 }
 
+// Puts one of the tasks off by a day, and gives all of its old values.
+fn delay_by_a_day(number: Int) -> Write {
+  id = number * 97 % row_count
+  Write.update("tasks", task(id, id % query_count), Record(id)).adding("due", 1).rest_unchanged()
+}
+
 fn delete_by_id(id: Int) -> Write { Write.delete("tasks", Record(id)) }
 
 fn time_writes(edit cache: Cache, label: Str, write_for: fn(Int) -> Write) {
@@ -62,6 +68,14 @@ fn main() {
   time_writes(edit many, "with their counts, only an amount", delay)
   time_writes(edit many, "with their counts, only a listed id", delete_by_id)
   time_writes(edit many, "with their counts, only an unlisted id", n => delete_by_id(row_count + n))
+
+  var days = Cache("days")
+  for day in 0..query_count {
+    rows = List.filled_by(row_count / query_count, n => task(day + n * query_count, day))
+    _ = days.finish_fetch(days.start_fetch(by_due.equal("due", day)), :rows(rows))
+  }
+
+  time_writes(edit days, "{query_count} lists that test the field of an amount", delay_by_a_day)
 
   all = List.filled_by(row_count, id => task(id, id))
   var long = Cache("long")
