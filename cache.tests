@@ -1,23 +1,18 @@
 import ./record { Record }
+import ./tests/board { load, titled }
 
 fn tasks(status: Str) -> Query { Query("tasks").equal("status", status).using(["title"]) }
 
-fn row(id: Int, title: Str) -> Record { Record(id).having("title", title) }
-
 fn adding(id: Int, title: Str) -> Write {
-  Write.insert("tasks", row(id, title).having("status", "open"))
-}
-
-fn Cache.load(edit self, query: Query, reply: Answer) {
-  expect @finish_fetch(@start_fetch(query), reply) == :kept
+  Write.insert("tasks", titled(id, title).having("status", "open"))
 }
 
 test "one write keeps, patches and discards different results" {
   var cache = Cache("1")
-  cache.load(tasks("open"), :rows([row(1, "Wash")]))
-  cache.load(tasks("done"), :rows([]))
-  cache.load(tasks("late"), :rows([]))
-  cache.load(tasks("open").count(), :count(1))
+  load(edit cache, tasks("open"), :rows([titled(1, "Wash")]))
+  load(edit cache, tasks("done"), :rows([]))
+  load(edit cache, tasks("late"), :rows([]))
+  load(edit cache, tasks("open").count(), :count(1))
 
   before = Record(1).having("status", "open")
   expect cache.report(Write.update("tasks", before, Record(1).having("status", "done"))) == [
@@ -34,14 +29,14 @@ test "an older fetch that finishes last doesn't undo a write" {
   var cache = Cache("1")
   slow = cache.start_fetch(tasks("open"))
   cache.report(adding(1, "Wash"))
-  cache.load(tasks("open"), :rows([row(1, "Wash")]))
+  load(edit cache, tasks("open"), :rows([titled(1, "Wash")]))
   expect cache.finish_fetch(slow, :rows([])) == :patched
-  expect cache.get(tasks("open")) == :rows([row(1, "Wash")])
+  expect cache.get(tasks("open")) == :rows([titled(1, "Wash")])
 }
 
 test "a discarded reply leaves a fresh result alone" {
   var cache = Cache("1")
-  cache.load(tasks("open").count(), :count(0))
+  load(edit cache, tasks("open").count(), :count(0))
   fetch = cache.start_fetch(tasks("open").count())
   cache.report(adding(1, "Wash"))
   expect cache.finish_fetch(fetch, :count(0)) == :discarded
@@ -66,8 +61,8 @@ test "a fetch ends once, however it ends" {
 
 test "discarding a table reaches its fetches under way, and no other table" {
   var cache = Cache("1")
-  cache.load(tasks("open"), :rows([]))
-  cache.load(Query("people"), :rows([]))
+  load(edit cache, tasks("open"), :rows([]))
+  load(edit cache, Query("people"), :rows([]))
   of_tasks = cache.start_fetch(tasks("done"))
   of_people = cache.start_fetch(Query("people").count())
 
@@ -75,12 +70,12 @@ test "discarding a table reaches its fetches under way, and no other table" {
   expect cache.get(tasks("open")) is none and cache.get(Query("people")) == :rows([])
   expect cache.finish_fetch(of_tasks, :rows([])) == :discarded
   expect cache.finish_fetch(of_people, :count(0)) == :kept
-  cache.load(tasks("done"), :rows([]))
+  load(edit cache, tasks("done"), :rows([]))
 }
 
 test "nothing that was fetched before discard_all is remembered after it" {
   var cache = Cache("1")
-  cache.load(Query("people"), :rows([]))
+  load(edit cache, Query("people"), :rows([]))
   fetch = cache.start_fetch(tasks("open"))
   expect cache.discard_all().size == 1
   expect cache.finish_fetch(fetch, :rows([])) == :discarded and cache.results.is_empty()
@@ -120,7 +115,7 @@ test "a reply waits only for its table's writes that were sent before it came" {
   cache.report(adding(1, "Wash"))
   expect cache.finish_write(first) == []
   expect cache.finish_write(failed) == [Notice { query: tasks("open"), outcome: :patched }]
-  expect cache.get(tasks("open")) == :rows([row(1, "Wash")])
+  expect cache.get(tasks("open")) == :rows([titled(1, "Wash")])
 }
 
 test "one write lets go of several replies, and a discarded one doesn't undo another" {
@@ -186,10 +181,13 @@ test "after discard_all, an earlier fetch can't pass for a new one of the same q
 test "a field that the server may have changed stays unknown when another is excepted later" {
   var cache = Cache("1")
   recent = Query("tasks").using(["title"]).descending("edited")
-  cache.load(recent, :rows([row(2, "Dry").having("edited", 2), row(1, "Wash").having("edited", 1)]))
+  load(edit cache, recent, :rows([
+    titled(2, "Dry").having("edited", 2),
+    titled(1, "Wash").having("edited", 1),
+  ]))
 
   // An app's helper excepts the time of the edit from every write, and its caller adds the slug.
-  saved = Write.update("tasks", Record(1), row(1, "Rinse")).rest_unchanged(["edited"])
+  saved = Write.update("tasks", Record(1), titled(1, "Rinse")).rest_unchanged(["edited"])
   cache.report(saved.rest_unchanged(["slug"]))
   expect cache.get(recent) is none
 }

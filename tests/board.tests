@@ -1,16 +1,19 @@
 // A board of four tasks, and its lists, for tests to share.
 
-import stale { Answer, Cache, Notice, Query, Record }
+import stale { Answer, Cache, Notice, Query, Record, ToValue }
 
-pub fn task(id: Int, title: Str, status: Str, votes: Int) -> Record {
-  Record(id).having("title", title).having("status", status).having("votes", votes)
+pub fn titled(id: Int, title: Str) -> Record { Record(id).having("title", title) }
+
+// A task is due on the day that's ten times its id.
+pub fn task(id: Int, title: Str, status: Str, votes: any ToValue) -> Record {
+  titled(id, title).having("status", status).having("votes", votes).having("due", id * 10)
 }
 
-pub fn wash() -> Record { task(1, "Wash", "open", 5) }
+pub fn wash(votes: Int = 5) -> Record { task(1, "Wash", "open", votes) }
 
 pub fn dry(votes: Int = 4) -> Record { task(2, "Dry", "open", votes) }
 
-pub fn fold() -> Record { task(3, "Fold", "open", 1) }
+pub fn fold(votes: Int = 1) -> Record { task(3, "Fold", "open", votes) }
 
 pub fn iron() -> Record { task(4, "Iron", "done", 0) }
 
@@ -24,13 +27,23 @@ pub fn done() -> Query { titles().equal("status", "done") }
 
 pub fn ranked() -> Query { titles().descending("votes") }
 
+pub fn load(edit cache: Cache, query: Query, reply: Answer) {
+  expect cache.finish_fetch(cache.start_fetch(query), reply) == :kept
+}
+
 pub fn holding(results: [(Query, Answer)]) -> Cache {
   var cache = Cache("1")
-  for (query, reply) in results {
-    expect cache.finish_fetch(cache.start_fetch(query), reply) == :kept
-  }
-
+  for (query, reply) in results { load(edit cache, query, reply) }
   cache
+}
+
+// The rows that a list has for these tasks, which hold just its own fields.
+pub fn rows_of(list: Query, tasks: [Record]) -> Answer {
+  :rows(tasks.map(task => {
+    var row = Record(task.id)
+    for field in list.fields { row.set(field, task.get(field) else panic("no {field}")) }
+    row
+  }))
 }
 
 // A fresh list's titles, each with its votes if the list has them, or else none.

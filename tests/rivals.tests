@@ -4,6 +4,7 @@
 
 import random { Rng }
 import stale { Answer, Cache, Fetch, Query, Write }
+import ./board { load }
 import ./server {
   Database, Event, Filter, Palette, Question, random_event, random_palette, random_questions,
   record,
@@ -162,10 +163,6 @@ fn report_unfilled(edit cache: Cache, event: Event, write: Write) {
 
   cache.report(write)
   for list in lists { cache.forget(list) }
-}
-
-fn load(edit cache: Cache, query: Query, reply: Answer) {
-  expect cache.finish_fetch(cache.start_fetch(query), reply) == :kept
 }
 
 test "filling in is never worse than leaving a write as it is, or doing it by hand" (seed: u64) {

@@ -2,6 +2,7 @@
 
 import random { Rng }
 import stale { Cache, Fetch, Notice, Outcome, PendingWrite, Query }
+import ./board { holding }
 import ./server {
   Database, Event, Palette, Question, random_event, random_palette, random_questions, random_table,
   table_names,
@@ -24,12 +25,7 @@ fn Scene.make_write(edit self) -> Event {
 }
 
 fn Scene.cache_of(self, questions: [Question]) -> Cache {
-  var cache = Cache("1")
-  for each in questions {
-    expect cache.finish_fetch(cache.start_fetch(each.query()), each.answer(@database)) == :kept
-  }
-
-  cache
+  holding(questions.map(each => (each.query(), each.answer(@database))))
 }
 
 // Reports again a write that was made a little while ago, and returns whether it's contradicted.
