@@ -128,7 +128,7 @@ fn App.advance_write(edit self) {
 fn App.report(edit self, event: Event) {
   earlier = copy @cache
   event.happen(edit @reported)
-  notices = @cache.report(event.write)
+  notices = @cache.report(event.write())
 
   var expected = List<Notice>()
   for question in @questions {
@@ -291,7 +291,7 @@ test "lists and writes that contradict each other never crash, and each change h
     event = random_event(edit app.rng, app.palette, question.table, database)
     event.happen(edit database)
     earlier = copy app.cache
-    notices = app.cache.report(event.write)
+    notices = app.cache.report(event.write())
     for query in app.questions.map(each => each.query()) {
       expect notices.count(notice => notice.query == query)
         == Int(app.cache.get(query) != earlier.get(query))

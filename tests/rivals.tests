@@ -3,7 +3,7 @@
 // fresh. A copy of the cache that's given sums in place of amounts has to do just what it does.
 
 import random { Rng }
-import stale { Answer, Cache, Fetch, Query, Write }
+import stale { Answer, Cache, Fetch, Query }
 import ./board { load }
 import ./server {
   Database, Event, Filter, Palette, Question, random_event, random_palette, random_questions,
@@ -125,19 +125,19 @@ fn Race.write(edit self) {
   }
 
   event.happen(edit @database)
-  shuffled.report(event.write)
+  shuffled.report(event.write())
   var twin = copy @caches[0]
-  notices = @caches[0].report(event.write)
-  expect twin.report(event.with_sums(seen.fields)) == notices
+  notices = @caches[0].report(event.write())
+  expect twin.report(event.with_sums(seen.fields).write()) == notices
   is_patched = notices.any(notice => notice.outcome == :patched)
   if is_patched and event.summed(seen.fields) != event.summed() { @filled_sums += 1 }
 
-  report_unfilled(edit @caches[1], event, event.write)
-  by_hand = if seen.is_listed { event.with_old_values(seen.fields) } else { event.write }
-  report_unfilled(edit @caches[2], event, by_hand)
+  report_unfilled(edit @caches[1], event)
+  by_hand = if seen.is_listed { event.with_old_values(seen.fields) } else { event }
+  report_unfilled(edit @caches[2], by_hand)
 
-  known = event.told_after.map(told => Set.of(told + event.summed(seen.fields)))
-  tells_end = not event.is_unknown and (known is none or known?.size == 3)
+  known = Set.of(event.told_after + event.summed(seen.fields))
+  tells_end = event.kind == :delete or known.size == 3
   for question in fresh {
     query = question.query()
     expect @caches[0].get(query) == shuffled.get(query)
@@ -150,8 +150,9 @@ fn Race.write(edit self) {
 
 // Two lists that disagree about the row keep the write from being filled in. An insert has nothing
 // to fill in, and they would contradict it.
-fn report_unfilled(edit cache: Cache, event: Event, write: Write) {
-  if event.told_before is none {
+fn report_unfilled(edit cache: Cache, event: Event) {
+  write = event.write()
+  if event.kind == :insert {
     cache.report(write)
     return
   }

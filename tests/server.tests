@@ -190,23 +190,40 @@ pub fn random_questions(edit rng: Rng, palette: Palette) -> List<Question> {
   questions
 }
 
+pub type WriteKind = insert | update | delete | upsert | unknown
+
 // What really happened to a row, and a true but perhaps partial account of it.
 pub data Event {
   table: Int,
   id: Int,
   before: Row?,
   after: Row?,
-  write: Write,
-  // The fields that the write gives on each side, or none if it says that there's no row.
-  told_before: List<Int>?,
-  told_after: List<Int>?,
+  kind: WriteKind = :unknown,
+  // The fields that the write gives on each side.
+  told_before: List<Int> = [],
+  told_after: List<Int> = [],
   is_told_in_full: Bool = false,
-  is_unknown: Bool = false,
-  is_upsert: Bool = false,
   // What was passed to `rest_unchanged`, if that was called.
   excepted: List<Int>? = none,
   // Each call of `adding`, as a field and an amount.
   amounts: List<(Int, Int)> = [],
+}
+
+pub fn Event.write(self) -> Write {
+  name = table_names[@table]
+  before = record(@before else [@id], @told_before)
+  after = record(@after else [@id], @told_after)
+  var write = match @kind {
+    :insert => Write.insert(name, after)
+    :update => Write.update(name, before, after)
+    :delete => Write.delete(name, before)
+    :upsert => Write.upsert(name, after)
+    :unknown => Write.unknown(name, after.id)
+  }
+
+  for (field, amount) in @amounts { write = write.adding(field_names[field], amount) }
+  excepted = @excepted else return write
+  write.rest_unchanged(excepted.map(field => field_names[field][..]))
 }
 
 // The fields whose new values follow from their amounts, if these old values are known too.
@@ -214,7 +231,7 @@ pub fn Event.summed(self, known: [Int] = []) -> List<Int> {
   was = @before else return []
   [1, 2, 3].filter(field => {
     amounts = @amounts.filter(each => each.0 == field).map(each => each.1)
-    is_known = known.has(field) or (@told_before else []).has(field)
+    is_known = known.has(field) or @told_before.has(field)
     is_known and not amounts.is_empty() and sum_of(was[field], amounts) is not none
   })
 }
@@ -230,37 +247,26 @@ fn sum_of(value: Int, amounts: [Int]) -> Int? {
   Int.of(try wholes.get(value) + total)
 }
 
-// Returns the write that an app would report if it knew that the row was there, with these old
+// Returns the event as an app would tell it if it knew that the row was there, with these old
 // values.
-pub fn Event.with_old_values(self, fields: [Int]) -> Write {
-  if @is_unknown { return @write }
-  name = table_names[@table]
-  before = record(
-    @before else panic("only a row that was there has old values"),
-    (@told_before else []) + fields,
-  )
-  new = @after else return Write.delete(name, before)
-  write = @with_amounts(Write.update(name, before, record(new, @told_after else [])))
-  write.rest_unchanged((@excepted else return write).map(field => field_names[field][..]))
+pub fn Event.with_old_values(self, fields: [Int]) -> Event {
+  require @before is not none
+
+  match @kind {
+    :unknown => self
+    :upsert => Event { ..self, kind: :update, told_before: fields }
+    else => Event { ..self, told_before: @told_before + fields }
+  }
 }
 
-// Returns the write that an app would report if it did the sums itself, knowing these old values.
-pub fn Event.with_sums(self, known: [Int]) -> Write {
-  if @amounts.is_empty() { return @write }
+// Returns the event as an app would tell it if it did the sums itself, knowing these old values.
+pub fn Event.with_sums(self, known: [Int]) -> Event {
   summed = @summed(known)
-  by_hand = Event {
+  Event {
     ..self,
-    told_after: (@told_after else []) + summed,
+    told_after: @told_after + summed,
     amounts: @amounts.filter(each => not summed.has(each.0)),
   }
-
-  by_hand.with_old_values([])
-}
-
-fn Event.with_amounts(self, take write: Write) -> Write {
-  var result = write
-  for (field, amount) in @amounts { result = result.adding(field_names[field], amount) }
-  result
 }
 
 pub fn Event.happen(self, edit database: Database) {
@@ -274,50 +280,44 @@ pub fn Event.happen(self, edit database: Database) {
 // Whether the write itself shows that the row failed the question on both sides.
 pub fn Event.is_known_outside(self, question: Question) -> Bool {
   if question.table != @table { return true }
-  is_shown_outside(question, @id, @before, @told_before)
-    and is_shown_outside(question, @id, @after, @told_after.map(told => told + @summed()))
+  (@kind == :insert or is_shown_outside(question, @id, @before, @told_before))
+    and (@kind == :delete or is_shown_outside(question, @id, @after, @told_after + @summed()))
 }
 
-fn is_shown_outside(question: Question, id: Int, row: Row?, told: List<Int>?) -> Bool {
-  fields = told else return true
+fn is_shown_outside(question: Question, id: Int, row: Row?, told: [Int]) -> Bool {
   question.filters.any(filter => {
     if filter.field == 0 { return not passes(filter, id) }
-    fields.has(filter.field) and row is some(values) and not passes(filter, values[filter.field])
+    told.has(filter.field) and row is some(values) and not passes(filter, values[filter.field])
   })
 }
 
 // The old value that the write gives a field.
 fn Event.old_value(self, field: Int) -> Int? {
   if field == 0 { return @id }
-  if (try @told_before).has(field) { (try @before)[field] } else { none }
+  if @told_before.has(field) { (try @before)[field] } else { none }
 }
 
 // The new value that the write gives a field, with no sums done.
 fn Event.new_value(self, field: Int) -> Int? {
   if field == 0 { return @id }
-  if (try @told_after).has(field) { return (try @after)[field] }
+  if @told_after.has(field) { return (try @after)[field] }
   if @is_among_the_rest(field) { @old_value(field) } else { none }
 }
 
 fn Event.is_among_the_rest(self, field: Int) -> Bool {
   @excepted is some(excepted)
-    and not (excepted + (@told_after else []) + @amounts.map(each => each.0)).has(field)
-}
-
-fn Event.says_it_was_there(self) -> Bool {
-  @told_before is not none and not @is_upsert and not @is_unknown
+    and not (excepted + @told_after + @amounts.map(each => each.0)).has(field)
 }
 
 fn Event.says_it_was_outside(self, question: Question) -> Bool {
-  @told_before is none
+  @kind == :insert
     or question.filters.any(each => @old_value(each.field) is some(was) and not passes(each, was))
 }
 
 pub fn Event.could_change(self, question: Question) -> Bool {
-  ends_outside = @told_after is none
+  ends_outside = @kind == :delete
     or question.filters.any(each => @new_value(each.field) is some(new) and not passes(each, new))
-  leaves_alone = @says_it_was_there()
-    and @told_after is not none
+  leaves_alone = @kind == :update
     and (question.row_fields() + question.filters.map(each => each.field)).all(field => {
       @is_among_the_rest(field) or (@old_value(field) is some(was) and @new_value(field) == was)
     })
@@ -342,7 +342,7 @@ pub fn Event.is_contradicted_by(self, question: Question, database: Database) ->
   }
 
   question.limit != rows.size
-    and @says_it_was_there()
+    and @kind is :update | :delete
     and question.filters.all(each => @old_value(each.field) is some(was) and passes(each, was))
 }
 
@@ -350,7 +350,6 @@ pub fn Event.is_contradicted_by(self, question: Question, database: Database) ->
 // given a value, is true whatever the field became.
 fn Event.add_amounts(edit self, edit rng: Rng, was: Row, new: Row) {
   choices = [0, 0, 1, -1, 7, Int.max_value(), Int.min_value()]
-  var told: List<Int> = @told_after else []
   for field in 1..4 {
     if rng.below(2) == 0 { continue }
     var amounts = List.filled_by(rng.below(3), _ => choices[rng.below(choices.size)])
@@ -363,21 +362,16 @@ fn Event.add_amounts(edit self, edit rng: Rng, was: Row, new: Row) {
     sum = sum_of(was[field], amounts)
     is_exact = sum is some(number) and wholes.get(new[field]) == i128(number)
     if is_exact {
-      told.retain(each => each != field)
-    } else if sum is not none and not told.has(field) {
+      @told_after.retain(each => each != field)
+    } else if sum is not none and not @told_after.has(field) {
       continue
     }
 
     @amounts += amounts.map(amount => (field, amount))
   }
-
-  @told_after = told
-  before = record(was, @told_before else [])
-  @write = @with_amounts(Write.update(table_names[@table], before, record(new, told)))
 }
 
 pub fn random_event(edit rng: Rng, palette: Palette, table: Int, database: Database) -> Event {
-  name = table_names[table]
   id = palette.pick(edit rng, 0)
   before: Row? = database.get((table, id))
   var row: Row = before else [id, palette.values[1], palette.values[2], palette.values[3]]
@@ -389,59 +383,24 @@ pub fn random_event(edit rng: Rng, palette: Palette, table: Int, database: Datab
   is_told_in_full = rng.below(2) == 0
   told_before = [1, 2, 3].filter(_ => is_told_in_full or rng.below(2) == 0)
   told_after = [1, 2, 3].filter(_ => is_told_in_full or rng.below(2) == 0)
-  vague = Event {
-    table,
-    id,
-    before,
-    after,
-    write: Write.unknown(name, rungs[id].1),
-    told_before: [],
-    told_after: [],
-  }
-
-  if rng.below(20) == 0 { return Event { ..vague, is_unknown: true } }
+  unknown = Event { table, id, before, after }
+  if rng.below(20) == 0 { return unknown }
   var event = match (before, after) {
-    (none, none) => return Event { ..vague, is_unknown: true }
-    (_, some(new)) if rng.below(10) == 0 => Event {
-      ..vague,
-      write: Write.upsert(name, record(new, told_after)),
-      told_after,
-      is_upsert: true,
-    }
-    (none, some(new)) => Event {
-      ..vague,
-      write: Write.insert(name, record(new, told_after)),
-      told_before: none,
-      told_after,
-      is_told_in_full,
-    }
-    (some(was), none) => Event {
-      ..vague,
-      write: Write.delete(name, record(was, told_before)),
-      told_before,
-      told_after: none,
-      is_told_in_full,
-    }
+    (none, none) => return unknown
+    (_, some(_)) if rng.below(10) == 0 => Event { ..unknown, kind: :upsert, told_after }
+    (none, some(_)) => Event { ..unknown, kind: :insert, told_after, is_told_in_full }
+    (some(_), none) => Event { ..unknown, kind: :delete, told_before, is_told_in_full }
     (some(was), some(new)) => {
-      var update = Event {
-        ..vague,
-        write: Write.update(name, record(was, told_before), record(new, told_after)),
-        told_before,
-        told_after,
-        is_told_in_full,
-      }
-
+      var update = Event { ..unknown, kind: :update, told_before, told_after, is_told_in_full }
       if rng.below(3) > 0 { update.add_amounts(edit rng, was, new) }
       update
     }
   }
 
   if rng.below(3) > 0 {
-    told = (event.told_after else []) + event.amounts.map(each => each.0)
+    told = event.told_after + event.amounts.map(each => each.0)
     untold = [1, 2, 3].filter(field => not told.has(field))
-    changed = untold.filter(field => before is some(was) and was[field] != row[field])
-    event.write = event.write.rest_unchanged(changed.map(field => field_names[field][..]))
-    event.excepted = changed
+    event.excepted = untold.filter(field => before is some(was) and was[field] != row[field])
   }
 
   event

@@ -42,7 +42,7 @@ fn Scene.report_old_write(edit self) -> Bool {
     expect cache.finish_fetch(cache.start_fetch(each.query()), each.answer(@database)) == :held
   }
 
-  notices = cache.report(event.write)
+  notices = cache.report(event.write())
   if not fresh.any(each => event.is_contradicted_by(each, @database)) {
     // It's believed, so if it tells all, it can only cost a count by taking it below zero.
     for each in fresh {
@@ -96,7 +96,7 @@ test "beside a list of everything, repeating a write with all its values leaves 
     event = scene.make_write()
     if not event.is_told_in_full { continue }
     var cache = scene.cache_of(scene.questions + [everything_in(event.table)])
-    cache.report(event.write)
+    cache.report(event.write())
     for each in scene.questions {
       if cache.get(each.query()) is some(answer) { expect answer == each.answer(scene.database) }
     }
