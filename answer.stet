@@ -117,7 +117,7 @@ fn apply_to_count(edit count: Size, moves: Moves) -> Outcome {
     else => return :discarded
   }
 
-  // A write that contradicts the count shows that one of them is wrong.
+  // If the count would go out of range, either it or the write is wrong.
   count = Size.of(count + step) else return :discarded
   :patched
 }
@@ -176,8 +176,8 @@ fn patch_at(rows: [Record], place: Size?, query: Query, change: Change) -> Patch
 }
 
 fn patch_for_listed(rows: [Record], at: Size, query: Query, change: Change) -> Patch {
-  // If both are possible, it isn't known which happened. If neither is, the write contradicts the
-  // rows.
+  // If both are possible, it isn't known which happened. If neither is, the change says that
+  // the record was out, so either it or the rows are wrong.
   if change.moves.leaves == change.moves.stays_in { return :discard }
 
   // If a row leaves a full page, or moves past its end, the one that replaces it isn't known.

@@ -70,7 +70,7 @@ test "a count is patched only if both sides are known" {
   expect count_after(2, Write.insert("tasks", Record(3))) is none
 }
 
-test "a write that contradicts an answer discards it" {
+test "an answer that can't have been right before the write is discarded" {
   expect count_after(0, Write.delete("tasks", status(1, "open"))) is none
   expect list_after(Write.insert("tasks", row(1, "Wash", 10).having("status", "open"))) is none
   expect list_after(Write.delete("tasks", status(3, "open"))) is none

@@ -215,7 +215,7 @@ fn moves_for(query: Query, write: Write, clues: Clues) -> Moves {
   ends_in = write.exists == true and conditions.all(each => holds(each, write, clues) == true)
 
   // If the old values put the record in a list that doesn't have it, they're believed, so that the
-  // list sees the contradiction and is discarded.
+  // list is discarded.
   may_start_in = starts_in or (could_start_in(query, write, clues) and not clues.was_outside(query))
   may_end_in = ends_in or could_end_in(query, write, clues)
   Moves {

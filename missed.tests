@@ -50,7 +50,7 @@ test "a count is discarded if it may or may not include a write" {
   expect caught_up(count, :count(1), [renaming("B")]) == :count(1)
 }
 
-test "writes that contradict each other discard the reply" {
+test "writes that can't both be true discard the reply" {
   delete = Write.delete("tasks", status("open"))
   expect caught_up(open_tasks(), :rows([row("A")]), [delete, delete]) is none
   expect caught_up(open_tasks().count(), :count(1), [delete, delete]) is none

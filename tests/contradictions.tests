@@ -101,6 +101,13 @@ test "a wrong old title discards the list, and spares a count that doesn't depen
   expect cache.get(open().count()) == :count(3)
 }
 
+test "a delete with a wrong old title discards a count that the list's row would have patched" {
+  count = with_votes(5).count()
+  var cache = holding([(ranked(), all_tasks()), (count, :count(1))])
+  expect cache.report(Write.delete("tasks", Record(1).having("title", "Rinse")))
+    == [discarded(ranked()), discarded(count)]
+}
+
 test "a repeated delete that only gives its id isn't contradicted by a list with conditions" {
   var cache = holding([(open(), :rows([wash(), dry(), fold()])), (open().count(), :count(3))])
   cache.report(Write.delete("tasks", Record(2)))

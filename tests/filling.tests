@@ -141,11 +141,25 @@ test "nothing is filled in if two lists disagree" {
   expect cache.get(titles()) == :rows([titled(2, "Dry"), titled(4, "Iron")])
 }
 
+// The write couldn't change the list, so the list doesn't contradict it.
 test "nothing is filled in if a row or a condition disagrees with the write" {
+  mine_soon = Query("tasks").below("due", 15).equal("owner", "me").count()
+  var cache = holding([(open_by_due(), :rows([wash(), dry()])), (mine_soon, :count(0))])
+  (before, notice) = each(
+    (titled(1, "Wash").having("status", "open"), patched(mine_soon)),
+    (titled(1, "Rinse"), discarded(mine_soon)),
+    (Record(1).having("status", "late"), discarded(mine_soon)),
+  )
+
+  write = Write.update("tasks", before.having("owner", "you"), Record(1).having("owner", "me"))
+  expect cache.report(write.rest_unchanged()) == [notice]
+}
+
+test "a delete isn't filled in if its old values put it outside a list that has it" {
   soon = Query("tasks").below("due", 15).count()
   var cache = holding([(open_by_due(), :rows([wash(), dry()])), (soon, :count(1))])
-  before = each(titled(1, "Rinse"), Record(1).having("status", "late"))
-  expect cache.report(Write.delete("tasks", before)).has(discarded(soon))
+  expect cache.report(Write.delete("tasks", Record(1).having("status", "late")))
+    == [discarded(soon)]
 }
 
 test "nothing is filled in if an inserted record is already listed" {
@@ -224,7 +238,7 @@ test "lists that disagree about a value don't settle a range or an absence eithe
   expect cache.get(due_below(25).count()) is none and cache.get(done().count()) is none
 }
 
-test "a list that another list's values contradict doesn't keep a deleted row" {
+test "a list that disagrees with another's values doesn't keep a deleted row" {
   dues = Query("tasks").using(["due"])
   var cache =
     holding([(due_below(25), :rows([wash()])), (dues, :rows([wash().having("due", 40), dry()]))])

@@ -273,9 +273,7 @@ test "a long run reaches every outcome many times" {
 
 // Each reply and each write is true of one of two databases that have nothing to do with each
 // other.
-test "lists and writes that contradict each other never crash, and each change has a notice" (
-  seed: u64,
-) {
+test "lists and writes that disagree never crash, and each change has a notice" (seed: u64) {
   var app = App(seed)
   var databases: List<Database> = [Map(), Map()]
   var fetches = List<(Question, Fetch)>()
