@@ -110,12 +110,7 @@ pub fn fetch_among_outside_writes(
     invariant cache.has_missed_nothing(fetch)
     invariant if is_true { cache.is_all_right(query.table, tables[at]) }
 
-    prove if is_true {
-      cache.fills_truly(query, write, tables[at]) and not cache.distrusts(query, write)
-    } by {
-      true_write_is_trusted(cache, query, write, tables[at], tables[at + 1])
-    }
-
+    proof next_write_is_trusted(cache, query, writes, tables, at)
     cache.report(write)
   }
 
@@ -150,12 +145,7 @@ pub fn held_among_outside_writes(
       (cache.is_pending(each) and each.table == query.table) == (each == sent)
     }
 
-    prove if is_true {
-      cache.fills_truly(query, writes[at], tables[at]) and not cache.distrusts(query, writes[at])
-    } by {
-      true_write_is_trusted(cache, query, writes[at], tables[at], tables[at + 1])
-    }
-
+    proof next_write_is_trusted(cache, query, writes, tables, at)
     cache.report(writes[at])
   }
 
@@ -164,12 +154,7 @@ pub fn held_among_outside_writes(
     invariant cache.has_missed_nothing(fetch) and cache.waits_only_for(fetch, sent)
     invariant if is_true { cache.is_all_right(query.table, tables[at]) }
 
-    prove if is_true {
-      cache.fills_truly(query, writes[at], tables[at]) and not cache.distrusts(query, writes[at])
-    } by {
-      true_write_is_trusted(cache, query, writes[at], tables[at], tables[at + 1])
-    }
-
+    proof next_write_is_trusted(cache, query, writes, tables, at)
     cache.report(writes[at])
   }
 

@@ -1,6 +1,22 @@
-// What stays true from one call to the next in `any_calls`.
+// What stays true from one call to the next in the runs of proved.stet.
 
 part of proved
+
+// While the cache is right, the next of a run of true writes is filled in truly, and believed.
+proof fn next_write_is_trusted(
+  cache: Cache,
+  query: Query,
+  writes: [Write],
+  tables: [Table],
+  at: Int,
+) {
+  require 0 <= at < writes.size
+  claim if is_history(query, writes, tables) and cache.is_all_right(query.table, tables[at]) {
+    cache.fills_truly(query, writes[at], tables[at]) and not cache.distrusts(query, writes[at])
+  } by {
+    true_write_is_trusted(cache, query, writes[at], tables[at], tables[at + 1])
+  }
+}
 
 spec fn App.is_sound(self, at: Int, query: Query, calls: [Call], truth: Truth) -> Bool {
   @has_handles(at, query, calls)

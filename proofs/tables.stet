@@ -1,4 +1,4 @@
-// Lemmas about sort orders, the answers that two similar tables give, and writes that say more.
+// Lemmas about sort orders, and the answers that two similar tables give.
 
 part of meaning
 
@@ -159,15 +159,5 @@ pub proof fn equal_rows_carry_over(query: Query, table: Table, a: [Record], b: [
         only_keys_matter(query.order, a[i], b[i], real)
       }
     }
-  }
-}
-
-pub proof fn more_is_enough(query: Query, fuller: Write, write: Write) {
-  require adds_to(fuller, write)
-  claim if tells_start(query, write) { tells_start(query, fuller) }
-  claim if tells_end(query, write) { tells_end(query, fuller) }
-  claim if is_plain_edit(query, write) { is_plain_edit(query, fuller) }
-  claim every answer: Answer, now: Record? {
-    if says_enough(query, answer, write, now) { says_enough(query, answer, fuller, now) }
   }
 }
