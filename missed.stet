@@ -15,38 +15,60 @@ import ./value { Value }
 import ./write { Write }
 
 pub type Missed {
-  changes: Map<Value, Change> = Map(),
-  // For a page, the order that `changes` would have if the app had given the old values itself. It
-  // would have no entry for a record until a write made a difference with those values known. This
-  // is none until the two orders can differ.
-  filled_order: Set<Value>? = none,
+  // By id, in the order that the records were first written to.
+  entries: Map<Value, Entry> = Map(),
+  next_turn: Int = 0,
   // Whether there were also writes that nobody could describe, or that a list contradicted.
-  internal readonly has_gap: Bool = false,
+  internal readonly is_spoiled: Bool = false,
 }
-  // No reply can catch up across a gap, so nothing is kept for one.
-  claim if @has_gap { @changes.is_empty() and @filled_order is none }
+  // The reply to a spoiled fetch can't catch up, so nothing is kept for it.
+  claim if @is_spoiled { @entries.is_empty() and @next_turn == 0 }
+
+// A record's turn is that of the first write to it that `takes_turn`, or else `last_turn`. So turns
+// give the order that the entries would have if the app had given the old values by hand.
+type Entry { change: Change, turn: Int }
+
+const last_turn = Int.max_value()
 
 // Whether a reply that was read from the table `seen` can catch up with the table `now`.
 pub spec fn Missed.leads(self, query: Query, seen: Table, now: Table) -> Bool {
-  @has_gap or every id: Value { @covers(query, id, seen.get(id), now.get(id)) }
+  @is_spoiled or every id: Value { @covers(query, id, seen.get(id), now.get(id)) }
 }
 
 spec fn Missed.covers(self, query: Query, id: Value, seen: Record?, now: Record?) -> Bool {
-  change = @changes.get(id) else return looks_same(query, seen, now)
+  change = @entries.get(id)?.change else return looks_same(query, seen, now)
   change.after.id == id and change.describes(query, seen, now) and change.describes(query, now, now)
 }
 
-pub spec fn Missed.is_empty(self) -> Bool { @changes.is_empty() and not @has_gap }
+pub spec fn Missed.is_empty(self) -> Bool { @entries.is_empty() and not @is_spoiled }
 
 // Whether enough is known of every missed write that a reply which is right can catch up.
 pub spec fn Missed.is_known(self, query: Query) -> Bool {
-  not @has_gap and every id: Value {
-    if @changes.get(id) is some(change) {
+  not @is_spoiled and every id: Value {
+    if @entries.get(id)?.change is some(change) {
       not query.is_count
         and query.limit is none
         and (change.is_known_edit() or change.has_known_end(query))
     }
   }
+}
+
+// Whether catching up did all that it should, if it took a reply from `earlier` to `later`.
+pub spec fn Missed.is_right_outcome(
+  self,
+  query: Query,
+  earlier: Answer,
+  later: Answer,
+  outcome: Outcome,
+) -> Bool {
+  (if @is_empty() { outcome == :kept })
+    and (if @is_spoiled { outcome == :discarded })
+    and (if outcome == :kept { identical(later, earlier) })
+    and every seen: Table, now: Table {
+      if @leads(query, seen, now) and is_answer(query, seen, earlier) {
+        if outcome == :discarded { not @is_known(query) } else { is_answer(query, now, later) }
+      }
+    }
 }
 
 pub fn Missed.new() -> Missed {
@@ -64,7 +86,7 @@ pub fn Missed.add(edit self, query: Query, write: Write, facts: Facts? = none) {
     identical(self, old self)
   }
 
-  claim @has_gap == old @has_gap
+  claim @is_spoiled == old @is_spoiled
   claim if (old self).is_known(query) and says_enough_for_reply(query, filled(write, facts)) {
     @is_known(query)
   }
@@ -76,106 +98,80 @@ pub fn Missed.add(edit self, query: Query, write: Write, facts: Facts? = none) {
     }
   }
 
-  if @has_gap { return }
+  if @is_spoiled { return }
 
   // A change is kept even if the facts show that it made no difference, since it may say where the
   // record ended up, which an earlier or a later write leaves unknown.
   latest = change_for(query, write, facts) else return
-  id = latest.after.id
-  whole = if @changes.get(id) is some(earlier) { joined(query, earlier, latest) } else { latest }
-  if query.limit is not none {
-    if facts is some(known) and not may_affect(query, known.write) {
-      if @filled_order is none { @filled_order = Set.of(@changes.keys()) }
-    } else if edit @filled_order is some(order) {
-      order.add(id)
-    }
-  }
+  turn = if takes_turn(query, facts) { @next_turn } else { last_turn }
+  @next_turn += 1
 
-  @changes[id] = or_already_seen(whole)
+  id = latest.after.id
+  @entries[id] = match @entries.get(id) {
+    some(earlier) => Entry {
+      change: or_already_seen(joined(query, earlier.change, latest)),
+      turn: min(earlier.turn, turn),
+    }
+    none => Entry { change: or_already_seen(latest), turn }
+  }
 }
 
-pub fn Missed.add_gap(edit self) { self = Missed { has_gap: true } }
+// Whether a write that was missed would still have made an entry if the app had given its old
+// values by hand. The order only matters to a page, so for any other query each write takes its
+// turn.
+fn takes_turn(query: Query, facts: Facts?) -> Bool {
+  known = facts else return true
+  query.limit is none or may_affect(query, known.write)
+}
+
+pub fn Missed.spoil(edit self) { self = Missed { is_spoiled: true } }
 
 // Brings a reply up to date. If the outcome is :discarded, the reply mustn't be used.
 pub fn Missed.catch_up(self, query: Query, edit reply: Answer) -> Outcome {
-  claim if @is_empty() { result == :kept }
-  claim if @has_gap { result == :discarded }
-  claim if result == :kept { identical(reply, old reply) }
-  claim every seen: Table, now: Table {
-    if @leads(query, seen, now) and is_answer(query, seen, old reply) {
-      if result == :discarded { not @is_known(query) } else { is_answer(query, now, reply) }
-    }
-  }
+  claim @is_right_outcome(query, old reply, reply, result)
+
+  if @is_spoiled { return :discarded }
 
   // A full page survives the loss of a row only if another has pushed it off first, so the order of
   // the changes matters. Trying both means that filling in a write is never worse than leaving it
   // as it was, nor than giving its old values by hand.
-  if @filled_order is some(order) and order.any(id => order.position(id) != @changes.position(id)) {
-    var second = copy reply
-    outcome = @in_order(order).apply_changes(query, edit second)
+  as_written = List.filled_by(@entries.size, at => at)
+  by_turn = as_written.sorted_by(at => @entries.value_at(at).turn)
+  if by_turn != as_written {
+    var attempt = copy reply
+    outcome = @apply_in_order(by_turn, query, edit attempt)
     if outcome != :discarded {
-      reply = second
+      reply = attempt
       return outcome
     }
   }
 
-  @apply_changes(query, edit reply)
+  @apply_in_order(as_written, query, edit reply)
 }
 
-// Returns the same changes, with these records' first.
-fn Missed.in_order(self, order: Set<Value>) -> Missed {
-  claim result.has_gap == @has_gap
-  claim every id: Value { identical(result.changes.get(id), @changes.get(id)) }
-
-  var changes = Map<Value, Change>()
-  for id in order {
-    if @changes.get(id) is some(change) { changes[id] = change }
-  }
-
-  for id, change in @changes { changes[id] = change }
-
-  Missed { changes, has_gap: @has_gap }
-}
-
-fn Missed.apply_changes(self, query: Query, edit reply: Answer) -> Outcome {
-  claim if @is_empty() { result == :kept }
-  claim if @has_gap { result == :discarded }
-  claim if result == :kept { identical(reply, old reply) }
-  claim every seen: Table, now: Table {
-    if @leads(query, seen, now) and is_answer(query, seen, old reply) {
-      if result == :discarded { not @is_known(query) } else { is_answer(query, now, reply) }
-    }
-  } by {
-    if result != :discarded { last_change_arrives(self, query, seen, now, reply) }
-  }
-
-  if @has_gap { return :discarded }
-
-  var outcome = Outcome.kept
-  for at in 0..@changes.size {
-    invariant outcome != :discarded and @has_caught_up(query, old reply, at, reply)
-    invariant if outcome == :kept { identical(reply, old reply) }
-
-    match reply.apply(query, @changes.value_at(at)) {
-      :kept => {}
-      :patched => outcome = :patched
-      :discarded => {
-        prove every seen: Table, now: Table {
-          if @leads(query, seen, now) and is_answer(query, seen, old reply) { not @is_known(query) }
-        } by {
-          next_change_leads(self, query, seen, now, at)
-        }
-
-        return :discarded
-      }
-    }
-
+// Applies the changes at these positions, one after another.
+fn Missed.apply_in_order(self, order: [Int], query: Query, edit reply: Answer) -> Outcome {
+  proved require not @is_spoiled, @is_order(order)
+  claim @is_right_outcome(query, old reply, reply, result) by {
     prove every seen: Table, now: Table {
-      if @leads(query, seen, now) and is_answer(query, seen, old reply) {
-        is_answer(query, mixed(seen, now, @changes.keys()[..at + 1]), reply)
+      if result != :discarded and @leads(query, seen, now) and is_answer(query, seen, old reply) {
+        is_answer(query, now, reply)
       }
     } by {
-      next_change_leads(self, query, seen, now, at)
+      last_change_arrives(self, order, query, seen, now, reply)
+    }
+  }
+
+  var outcome = Outcome.kept
+  for done, at in order {
+    invariant outcome != :discarded and @has_caught_up(query, old reply, order[..done], reply)
+    invariant if outcome == :kept { identical(reply, old reply) }
+
+    proof next_change_leads(self, order, done, query)
+    match reply.apply(query, @entries.value_at(at).change) {
+      :kept => {}
+      :patched => outcome = :patched
+      :discarded => return :discarded
     }
   }
 

@@ -59,5 +59,5 @@ test "writes that can't both be true discard the reply" {
 test "a busy record takes no more memory than one write" {
   var missed = Missed()
   for n in 0..100 { missed.add(open_tasks(), renaming("{n}")) }
-  expect missed.changes.values().map(change => change.changed) == [["title"]]
+  expect missed.entries.values().map(entry => entry.change.changed) == [["title"]]
 }

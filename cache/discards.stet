@@ -43,7 +43,7 @@ fn Cache.discard_where(edit self, is_stale: fn(Query) -> Bool) -> List<Notice> {
       }
     }
 
-    if is_stale(fetch.query) { flight.missed.add_gap() }
+    if is_stale(fetch.query) { flight.missed.spoil() }
   }
 
   stale = @results.keys().filter(is_stale)

@@ -113,7 +113,7 @@ fn settle(
   take reply: Answer,
 ) -> Outcome {
   claim if missed.is_empty() { result == :kept }
-  claim if missed.has_gap { result == :discarded }
+  claim if missed.is_spoiled { result == :discarded }
   claim if result != :discarded { results.has(query) }
   claim if result == :kept { identical(results.get(query), some(old reply)) }
   claim every other: Query {

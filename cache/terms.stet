@@ -136,7 +136,7 @@ pub spec fn Cache.knows_what_was_missed(self, fetch: Fetch) -> Bool {
 
 // Whether a fetch has missed a discard or a contradicted write, so that no reply to it can be used.
 pub spec fn Cache.is_spoiled(self, fetch: Fetch) -> Bool {
-  @flights.get(fetch) is some(flight) and flight.missed.has_gap
+  @flights.get(fetch) is some(flight) and flight.missed.is_spoiled
 }
 
 // Whether a query's result is gone, with a notice if it had one, and its fetches are spoiled.

@@ -43,7 +43,7 @@ spec fn have_settled(
         or (later.has(query)
           and notices.any(notice => notice.query == query and notice.outcome != :discarded)
           and any fetch in fetches {
-            fetch.query == query and flights.get(fetch)?.missed.has_gap == false
+            fetch.query == query and flights.get(fetch)?.missed.is_spoiled == false
           })
     }
 }
@@ -51,5 +51,5 @@ spec fn have_settled(
 // Whether a fetch, if it's under way, has been spoiled and still holds any reply that it held.
 spec fn has_been_spoiled(earlier: Flight?, later: Flight?) -> Bool {
   first = earlier else return later is none
-  later is some(second) and second.missed.has_gap and identical(second.held, first.held)
+  later is some(second) and second.missed.is_spoiled and identical(second.held, first.held)
 }

@@ -69,7 +69,7 @@ spec fn has_taken_in(
   first = earlier else return later is none
   second = later else return false
   identical(second.held, first.held)
-    and second.missed.has_gap == first.missed.has_gap
+    and second.missed.is_spoiled == first.missed.is_spoiled
     and (if first.missed.is_known(query) and says_enough_for_reply(query, filled(write, facts)) {
       second.missed.is_known(query)
     })
