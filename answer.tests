@@ -1,4 +1,5 @@
 import ./change { change_for }
+import ./facts { Facts }
 import ./write { Write }
 
 fn open_tasks() -> Query {
@@ -21,7 +22,7 @@ fn setting(after: Record) -> Write {
 // Returns the answer after a write, or none if it was discarded.
 fn after_write(query: Query, answer: Answer, write: Write) -> Answer? {
   var next = answer
-  change = change_for(query, write) else return next
+  change = change_for(query, Facts(write)) else return next
   outcome = next.apply(query, change)
   if outcome == :discarded { return none }
   expect (outcome == :kept) == (next == answer)

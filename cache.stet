@@ -9,7 +9,7 @@ import ./change {
   Need, change_for, change_narrows, gives_old_values, knows_as_much, may_affect, need_of,
 }
 import ./contradiction { is_at_odds, reaches }
-import ./facts { Facts, are_right_lists, facts_about, filled, is_filled_step }
+import ./facts { Facts, are_right_lists, has_values_of }
 import ./meaning {
   Table, adds_to, contradicts, could_change, gives_value, is_answer, is_known_outside, is_step,
   row_for, says_enough, says_enough_for_reply, says_sum,

@@ -3,10 +3,10 @@
 part proofs/narrowing
 
 import ./contradiction { reaches }
-import ./facts { Clues, Facts, filled }
+import ./facts { Clues, Facts }
 import ./meaning {
-  Table, adds_to, could_change, is_in, is_known_outside, is_part_of, is_true_of, looks_same,
-  is_plain_edit, tells_end, tells_start, leaves_alone,
+  Table, could_change, is_in, is_known_outside, is_part_of, is_true_of, looks_same, is_plain_edit,
+  tells_end, tells_start, leaves_alone,
 }
 import ./query { Condition, Query }
 import ./record { Record, id_field }
@@ -105,16 +105,15 @@ pub fn Change.makes_no_difference(self) -> Bool {
 }
 
 // Returns none if the write itself shows that it made no difference to the query.
-pub fn change_for(query: Query, write: Write, facts: Facts? = none) -> Change? {
-  spec whole = filled(write, facts)
-  proved require adds_to(whole, write)
+pub fn change_for(query: Query, facts: Facts) -> Change? {
+  spec write = facts.given
   claim if is_known_outside(query, write) { result is none }
   claim (result is not none) == may_affect(query, write)
   claim if result is some(change) { change.after.id == write.after.id }
   claim every before: Record?, after: Record? {
     if query.table == write.table
         and is_true_of(write, before, after)
-        and (if facts is some(known) { known.are_true_of(before, after) }) {
+        and facts.are_true_of(before, after) {
       match result {
         some(change) => change.describes(query, before, after)
         none => looks_same(query, before, after)
@@ -123,13 +122,10 @@ pub fn change_for(query: Query, write: Write, facts: Facts? = none) -> Change? {
   }
 
   // Nothing that the write says is lost, nor any value that was filled in.
-  claim if result is some(change) { change.knows_all_of(query, whole) }
+  claim if result is some(change) { change.knows_all_of(query, facts.fullest()) }
 
-  moves = try moves_if_affected(query, write)
-  match facts {
-    some(known) => change_from(query, known.write, moves_for(query, known.write, known.clues))
-    none => change_from(query, write, moves)
-  }
+  if not may_affect(query, facts.given) { return none }
+  change_from(query, facts.fullest(), moves_for(query, facts.fullest(), facts.clues))
 }
 
 // What a write, as the app gave it, leaves to be found out for a query. It needs :nothing if the
@@ -165,14 +161,10 @@ pub fn gives_old_values(query: Query, write: Write) -> Bool {
 }
 
 pub fn may_affect(query: Query, write: Write) -> Bool {
-  moves_if_affected(query, write) is not none
-}
-
-fn moves_if_affected(query: Query, write: Write) -> Moves? {
-  if query.table != write.table { return none }
+  if query.table != write.table { return false }
   moves = moves_for(query, write, Clues())
   may_be_edited = moves.stays_in and query.fields.any(field => not write.keeps(field))
-  if moves.enters or moves.leaves or may_be_edited { moves } else { none }
+  moves.enters or moves.leaves or may_be_edited
 }
 
 fn change_from(query: Query, write: Write, moves: Moves) -> Change {

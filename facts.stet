@@ -7,12 +7,17 @@ import ./record { Record }
 import ./value { Value }
 import ./write { Write }
 
-// All that's known of a write.
-pub data Facts {
-  // The write, as if the app had given each old value that a list shows.
-  write: Write,
-  clues: Clues = Clues {},
+// All that's known of a write: what the app gave, and whatever the fresh lists add to that.
+pub type Facts {
+  pub readonly given: read Write,
+  // This is none while it would be the same as `given`, so that a write isn't copied for nothing.
+  filled: Write? = none,
+  pub readonly clues: Clues = Clues {},
 }
+  claim adds_to(@fullest(), @given)
+
+// What the lists that have been read so far show: the write with their old values, and their clues.
+type Findings { write: Write, clues: Clues = Clues {} }
 
 // What the lists show of the record before the write, short of its values.
 pub type Clues {
@@ -31,38 +36,31 @@ pub spec fn Clues.are_true_of(self, before: Record?) -> Bool {
     }
 }
 
-pub spec fn Facts.are_true_of(self, before: Record?, after: Record?) -> Bool {
+spec fn Findings.are_true_of(self, before: Record?, after: Record?) -> Bool {
   is_true_of(@write, before, after) and @clues.are_true_of(before)
 }
 
-// The write with whatever was filled in.
-pub spec fn filled(write: Write, facts: Facts?) -> Write {
-  if facts is some(known) { known.write } else { write }
+pub spec fn Facts.are_true_of(self, before: Record?, after: Record?) -> Bool {
+  is_true_of(@fullest(), before, after) and @clues.are_true_of(before)
 }
 
-// Whether a write, and whatever was filled in, is a true account of how the query's table changed.
-pub spec fn is_filled_step(
-  query: Query,
-  write: Write,
-  facts: Facts?,
-  before: Table,
-  after: Table,
-) -> Bool {
-  is_step(query, write, before, after)
-    and if write.table == query.table and facts is some(known) {
-      known.are_true_of(before.get(write.after.id), after.get(write.after.id))
-    }
+// Whether the write, and whatever was filled in, is a true account of how the query's table
+// changed.
+pub spec fn Facts.are_step(self, query: Query, before: Table, after: Table) -> Bool {
+  id = @given.after.id
+  is_step(query, @given, before, after)
+    and if @given.table == query.table { @are_true_of(before.get(id), after.get(id)) }
 }
 
-// Whether the facts have all the old values that a result shows.
-pub spec fn Facts.have_values_of(self, query: Query, answer: Answer?) -> Bool {
-  row = row_for(@write.after.id, answer) else return true
-  @write.existed == true
+// Whether a write has all the old values that a result shows.
+pub spec fn has_values_of(write: Write, query: Query, answer: Answer?) -> Bool {
+  row = row_for(write.after.id, answer) else return true
+  write.existed == true
     and (every field in query.fields {
-      row.get(field) is none or @write.before.get(field) == row.get(field)
+      row.get(field) is none or write.before.get(field) == row.get(field)
     })
     and every each in query.conditions {
-      if each.comparison == :equal { @write.before.get(each.field) == each.operand }
+      if each.comparison == :equal { write.before.get(each.field) == each.operand }
     }
 }
 
@@ -96,56 +94,84 @@ fn in_one_order(conditions: [Condition]) -> List<Condition> {
   sorted
 }
 
-// Returns none for an insert, or if two accounts of an old value differ. Call it before the write
-// has changed any result.
-pub fn facts_about(write: Write, results: Map<Query, Answer>) -> Facts? {
-  claim adds_to(filled(write, result), write)
+// Returns what the write says by itself, with nothing filled in.
+pub fn Facts.new(write: Write) -> Facts {
+  claim identical(result.given, write) and identical(result.fullest(), write)
+  claim every before: Record? { result.clues.are_true_of(before) }
+
+  Facts { given: write }
+}
+
+// The write, as if the app had given each old value that was filled in.
+pub fn Facts.fullest(self) -> read Write { @filled else @given }
+
+// Adds what the lists show. Nothing is added if two accounts of an old value differ. Call it before
+// the write has changed any result.
+pub fn Facts.filled_in(take self, results: Map<Query, Answer>) -> Facts {
+  from self
+  spec write = (old self).given
+  claim identical(result.given, write)
   claim every before: Table, after: Record? {
     if are_right_lists(results, write.table, before)
         and is_true_of(write, before.get(write.after.id), after)
-        and write.existed != false {
-      result is some(known) and known.are_true_of(before.get(write.after.id), after)
-    }
-  }
-
-  claim every query: Query {
-    if result is some(known) and query.table == write.table {
-      known.have_values_of(query, results.get(query))
+        and (old self).are_true_of(before.get(write.after.id), after) {
+      result.are_true_of(before.get(write.after.id), after) and every query: Query {
+        if query.table == write.table { has_values_of(result.fullest(), query, results.get(query)) }
+      }
     }
   }
 
   // An inserted record has no old values, so a list that has it disagrees with the write.
-  if write.existed == false { return none }
+  if @given.existed == false { return self }
+  found = read_lists(@given, results) else return self
+  Facts { ..self, filled: found.write, clues: found.clues }
+}
 
-  var facts = Facts { write }
+// Returns none if two accounts of an old value differ.
+fn read_lists(write: Write, results: Map<Query, Answer>) -> Findings? {
+  proved require write.existed != false
+  claim if result is some(found) {
+    adds_to(found.write, write) and every query: Query {
+      if query.table == write.table { has_values_of(found.write, query, results.get(query)) }
+    }
+  }
+
+  claim every before: Table, after: Record? {
+    if are_right_lists(results, write.table, before)
+        and is_true_of(write, before.get(write.after.id), after) {
+      result is some(found) and found.are_true_of(before.get(write.after.id), after)
+    }
+  }
+
+  var found = Findings { write }
   for query, answer in results {
     invariant every each: Query {
       if each.table == write.table and not _rest.has(each) {
-        facts.have_values_of(each, results.get(each))
+        has_values_of(found.write, each, results.get(each))
       }
     }
 
     invariant every before: Table, after: Record? {
       if are_right_lists(results, write.table, before)
           and is_true_of(write, before.get(write.after.id), after) {
-        facts.are_true_of(before.get(write.after.id), after)
+        found.are_true_of(before.get(write.after.id), after)
       }
     }
 
     if query.table == write.table and answer is :rows(rows) {
-      if not facts.add_list(query, rows) { return none }
+      if not found.add_list(query, rows) { return none }
     }
   }
 
-  facts
+  found
 }
 
 // Returns false if the list gives an old value that differs from one that's already known.
-fn Facts.add_list(edit self, query: Query, rows: [Record]) -> Bool {
+fn Findings.add_list(edit self, query: Query, rows: [Record]) -> Bool {
   spec id = (old @write).after.id
   proved require @write.existed != false
   claim adds_to(@write, old @write)
-  claim if result { @have_values_of(query, :rows(rows)) }
+  claim if result { has_values_of(@write, query, :rows(rows)) }
   claim every before: Table, after: Record? {
     if is_list(query, before, rows) and (old self).are_true_of(before.get(id), after) {
       result and @are_true_of(before.get(id), after)
@@ -200,7 +226,7 @@ fn Facts.add_list(edit self, query: Query, rows: [Record]) -> Bool {
   true
 }
 
-fn Facts.add_value(edit self, field: Str, value: Value) -> Bool {
+fn Findings.add_value(edit self, field: Str, value: Value) -> Bool {
   if @write.before.get(field) is some(known) { return known == value }
   @write.before.put(field, value)
   true

@@ -7,12 +7,11 @@ part proofs/catching_up
 
 import ./answer { Answer, Outcome }
 import ./change { Change, Moves, change_for, may_affect }
-import ./facts { Facts, filled, is_filled_step }
-import ./meaning { Table, adds_to, is_answer, is_known_outside, looks_same, says_enough_for_reply }
+import ./facts { Facts }
+import ./meaning { Table, is_answer, is_known_outside, looks_same, says_enough_for_reply }
 import ./query { Query }
 import ./record { Record }
 import ./value { Value }
-import ./write { Write }
 
 pub type Missed {
   // By id, in the order that the records were first written to.
@@ -80,20 +79,18 @@ pub fn Missed.new() -> Missed {
   Missed {}
 }
 
-pub fn Missed.add(edit self, query: Query, write: Write, facts: Facts? = none) {
-  proved require adds_to(filled(write, facts), write)
-  claim if is_known_outside(query, write) or not may_affect(query, write) {
+pub fn Missed.add(edit self, query: Query, facts: Facts) {
+  claim if is_known_outside(query, facts.given) or not may_affect(query, facts.given) {
     identical(self, old self)
   }
 
   claim @is_spoiled == old @is_spoiled
-  claim if (old self).is_known(query) and says_enough_for_reply(query, filled(write, facts)) {
+  claim if (old self).is_known(query) and says_enough_for_reply(query, facts.fullest()) {
     @is_known(query)
   }
 
   claim every seen: Table, before: Table, after: Table {
-    if (old self).leads(query, seen, before)
-        and is_filled_step(query, write, facts, before, after) {
+    if (old self).leads(query, seen, before) and facts.are_step(query, before, after) {
       @leads(query, seen, after)
     }
   }
@@ -102,7 +99,7 @@ pub fn Missed.add(edit self, query: Query, write: Write, facts: Facts? = none) {
 
   // A change is kept even if the facts show that it made no difference, since it may say where the
   // record ended up, which an earlier or a later write leaves unknown.
-  latest = change_for(query, write, facts) else return
+  latest = change_for(query, facts) else return
   turn = if takes_turn(query, facts) { @next_turn } else { last_turn }
   @next_turn += 1
 
@@ -119,9 +116,8 @@ pub fn Missed.add(edit self, query: Query, write: Write, facts: Facts? = none) {
 // Whether a write that was missed would still have made an entry if the app had given its old
 // values by hand. The order only matters to a page, so for any other query each write takes its
 // turn.
-fn takes_turn(query: Query, facts: Facts?) -> Bool {
-  known = facts else return true
-  query.limit is none or may_affect(query, known.write)
+fn takes_turn(query: Query, facts: Facts) -> Bool {
+  query.limit is none or may_affect(query, facts.fullest())
 }
 
 pub fn Missed.spoil(edit self) { self = Missed { is_spoiled: true } }

@@ -1,3 +1,5 @@
+import ./write { Write }
+
 fn open_tasks() -> Query { Query("tasks").equal("status", "open").using(["title"]) }
 
 fn row(title: Str) -> Record { Record(1).having("title", title) }
@@ -13,7 +15,7 @@ fn renaming(title: Str) -> Write {
 // Returns the reply once it has caught up with the writes, or none if it was discarded.
 fn caught_up(query: Query, reply: Answer, writes: [Write]) -> Answer? {
   var missed = Missed(), answer = reply
-  for write in writes { missed.add(query, write) }
+  for write in writes { missed.add(query, Facts(write)) }
   if missed.catch_up(query, edit answer) == :discarded { none } else { answer }
 }
 
@@ -58,6 +60,6 @@ test "writes that can't both be true discard the reply" {
 
 test "a busy record takes no more memory than one write" {
   var missed = Missed()
-  for n in 0..100 { missed.add(open_tasks(), renaming("{n}")) }
+  for n in 0..100 { missed.add(open_tasks(), Facts(renaming("{n}"))) }
   expect missed.entries.values().map(entry => entry.change.changed) == [["title"]]
 }

@@ -106,29 +106,28 @@ pub fn Cache.report(edit self, write: Write) -> ignorable List<Notice> {
   // Searching every list takes several times as long as the rest, so it's only done if it can help.
   flight_needs = @flights.map((fetch, _) => need_of(fetch.query, write))
   needs_facts = flight_needs.has(:old_values) or looks.any(look => look.need == :old_values)
-  facts = if needs_facts { facts_about(write, @results) } else { none }
-  proof filling_says_no_less(write, filled(write, facts))
+  facts = if needs_facts { Facts(write).filled_in(@results) } else { Facts(write) }
+  proof filling_says_no_less(write, facts.fullest())
   prove every query: Query, before: Table, after: Table {
     if (old self).fills_truly(query, write, before) and is_step(query, write, before, after) {
-      is_filled_step(query, write, facts, before, after)
+      facts.are_step(query, before, after)
     }
   }
 
   prove every query: Query, by_hand: Write, before: Table, after: Table {
     if (old self).survives_by_hand(query, write, by_hand, before, after) {
       not may_affect(query, write)
-        or (@get(query) is some(answer) and not is_lost(answer, query, write, facts))
+        or (@get(query) is some(answer) and not is_lost(answer, query, facts))
     }
   } by {
     if may_affect(query, write) {
-      prove is_filled_step(query, write, facts, before, after)
-      prove facts is not none or gives_old_values(query, write)
-      hand_knows_no_more(self, query, write, facts, by_hand)
+      prove facts.are_step(query, before, after)
+      hand_knows_no_more(self, query, facts, by_hand)
     }
   }
 
-  add_to_flights(edit @flights, flight_needs, write, facts)
-  notices = apply_to_results(edit @results, looks, write, facts)
+  add_to_flights(edit @flights, flight_needs, facts)
+  notices = apply_to_results(edit @results, looks, facts)
   remove_discarded(edit @results, notices)
   notices
 }
@@ -154,11 +153,14 @@ fn any_list_contradicts(results: Map<Query, Answer>, looks: [Look], write: Write
   false
 }
 
-fn add_to_flights(edit flights: Map<Fetch, Flight>, needs: [Need], write: Write, facts: Facts?) {
-  proved require adds_to(filled(write, facts), write), needs.size == flights.size
-  proved require every at in 0..needs.size { needs[at] == need_of(flights.key_at(at).query, write) }
+fn add_to_flights(edit flights: Map<Fetch, Flight>, needs: [Need], facts: Facts) {
+  proved require needs.size == flights.size
+  proved require every at in 0..needs.size {
+    needs[at] == need_of(flights.key_at(at).query, facts.given)
+  }
+
   claim every fetch: Fetch {
-    has_taken_in(fetch.query, write, facts, (old flights).get(fetch), flights.get(fetch))
+    has_taken_in(fetch.query, facts, (old flights).get(fetch), flights.get(fetch))
   }
 
   var at = 0
@@ -167,26 +169,20 @@ fn add_to_flights(edit flights: Map<Fetch, Flight>, needs: [Need], write: Write,
       if _rest.has(each) {
         identical(flights.get(each), (old flights).get(each))
       } else {
-        has_taken_in(each.query, write, facts, (old flights).get(each), flights.get(each))
+        has_taken_in(each.query, facts, (old flights).get(each), flights.get(each))
       }
     }
 
-    if needs[at] is :nothing | :old_values { flight.missed.add(fetch.query, write, facts) }
+    if needs[at] is :nothing | :old_values { flight.missed.add(fetch.query, facts) }
     at += 1
   }
 }
 
-fn apply_to_results(
-  edit results: Map<Query, Answer>,
-  looks: [Look],
-  write: Write,
-  facts: Facts?,
-) -> List<Notice> {
-  proved require adds_to(filled(write, facts), write), are_looks_at(looks, results, write)
+fn apply_to_results(edit results: Map<Query, Answer>, looks: [Look], facts: Facts) -> List<Notice> {
+  proved require are_looks_at(looks, results, facts.given)
   claim every query: Query {
     has_followed(
       query,
-      write,
       facts,
       (old results).get(query),
       results.get(query),
@@ -210,7 +206,6 @@ fn apply_to_results(
       } else {
         has_followed(
           each,
-          write,
           facts,
           (old results).get(each),
           results.get(each),
@@ -219,7 +214,7 @@ fn apply_to_results(
       }
     }
 
-    outcome = follow(edit answer, query, looks[at], write, facts)
+    outcome = follow(edit answer, query, looks[at], facts)
     if outcome != :kept { notices.push(Notice { query, outcome }) }
     at += 1
   }
@@ -227,40 +222,40 @@ fn apply_to_results(
   notices
 }
 
-fn follow(edit answer: Answer, query: Query, look: Look, write: Write, facts: Facts?) -> Outcome {
-  proved require adds_to(filled(write, facts), write), is_look_at(look, query, answer, write)
-  claim has_followed(query, write, facts, old answer, answer, result) by {
+fn follow(edit answer: Answer, query: Query, look: Look, facts: Facts) -> Outcome {
+  spec write = facts.given
+  proved require is_look_at(look, query, answer, write)
+  claim has_followed(query, facts, old answer, answer, result) by {
     prove every before: Table, after: Table {
-      if is_answer(query, before, old answer)
-          and is_filled_step(query, write, facts, before, after) {
+      if is_answer(query, before, old answer) and facts.are_step(query, before, after) {
         if result == :discarded {
-          not says_enough(query, old answer, filled(write, facts), after.get(write.after.id))
+          not says_enough(query, old answer, facts.fullest(), after.get(write.after.id))
         } else {
           is_answer(query, after, answer)
         }
       }
     } by {
-      if change_for(query, write, facts) is none {
+      if change_for(query, facts) is none {
         meaning.answers_carry_over(query, before, after, answer)
       }
     }
   }
 
   if look.need is :unreached | :outside { return :kept }
-  change = change_for(query, write, facts) else return :kept
+  change = change_for(query, facts) else return :kept
   outcome = answer.apply_at(look.place, query, change)
   prove every other: Write, before: Table, after: Table {
     if is_answer(query, before, old answer)
-        and is_filled_step(query, write, facts, before, after)
+        and facts.are_step(query, before, after)
         and is_step(query, other, before, after)
-        and knows_as_much(query, filled(write, facts), other)
+        and knows_as_much(query, facts.fullest(), other)
         and survives_unfilled(old answer, query, other) {
       outcome != :discarded
     }
   } by {
-    change_narrows(query, write, facts, other)
+    change_narrows(query, facts, other)
     prove change.leads(query, before, after)
-    prove (old answer).survives_less(query, change, change_for(query, other), before, after)
+    prove (old answer).survives_less(query, change, change_for(query, Facts(other)), before, after)
   }
 
   outcome

@@ -23,23 +23,17 @@ proof fn moves_narrow(query: Query, write: Write, clues: Clues, other: Write) {
   claim moves_for(query, write, clues).narrows(moves_for(query, other, Clues()))
 }
 
-pub proof fn change_narrows(query: Query, write: Write, facts: Facts?, other: Write) {
-  require adds_to(filled(write, facts), write), knows_as_much(query, filled(write, facts), other)
-  claim if change_for(query, write, facts) is some(change) {
-    match change_for(query, other) {
+pub proof fn change_narrows(query: Query, facts: Facts, other: Write) {
+  require knows_as_much(query, facts.fullest(), other)
+  claim if change_for(query, facts) is some(change) {
+    match change_for(query, Facts(other)) {
       some(vaguer) => change.narrows(vaguer)
       none => change.makes_no_difference()
     }
   }
 
-  moves_narrow(
-    query,
-    filled(write, facts),
-    if facts is some(known) { known.clues } else { Clues() },
-    other,
-  )
-
-  whole = filled(write, facts)
+  whole = facts.fullest()
+  moves_narrow(query, whole, facts.clues, other)
   prove whole.after.id == other.after.id
   prove every field in query.fields {
     (if other.keeps(field) { whole.keeps(field) })

@@ -23,8 +23,7 @@ spec fn are_looks_at(looks: [Look], results: Map<Query, Answer>, write: Write) -
 // Whether a remembered result, if there was one, has been brought up to date with a write.
 spec fn has_followed(
   query: Query,
-  write: Write,
-  facts: Facts?,
+  facts: Facts,
   earlier: Answer?,
   later: Answer?,
   outcome: Outcome,
@@ -32,12 +31,14 @@ spec fn has_followed(
   first = earlier else return later is none and outcome == :kept
   second = later else return false
   (outcome == :patched or identical(first, second))
-    and (if is_known_outside(query, write) or not may_affect(query, write) { outcome == :kept })
-    and (if outcome == :discarded { is_lost(first, query, write, facts) })
+    and (if is_known_outside(query, facts.given) or not may_affect(query, facts.given) {
+      outcome == :kept
+    })
+    and (if outcome == :discarded { is_lost(first, query, facts) })
     and every before: Table, after: Table {
-      if is_answer(query, before, first) and is_filled_step(query, write, facts, before, after) {
+      if is_answer(query, before, first) and facts.are_step(query, before, after) {
         if outcome == :discarded {
-          not says_enough(query, first, filled(write, facts), after.get(write.after.id))
+          not says_enough(query, first, facts.fullest(), after.get(facts.given.after.id))
         } else {
           is_answer(query, after, second)
         }
@@ -46,39 +47,32 @@ spec fn has_followed(
 }
 
 // Whether no true write that says as much or less would leave the answer fresh, taken as it is.
-spec fn is_lost(answer: Answer, query: Query, write: Write, facts: Facts?) -> Bool {
+spec fn is_lost(answer: Answer, query: Query, facts: Facts) -> Bool {
   opaque
   every other: Write, before: Table, after: Table {
     if is_answer(query, before, answer)
-        and is_filled_step(query, write, facts, before, after)
+        and facts.are_step(query, before, after)
         and is_step(query, other, before, after)
-        and knows_as_much(query, filled(write, facts), other) {
+        and knows_as_much(query, facts.fullest(), other) {
       not survives_unfilled(answer, query, other)
     }
   }
 }
 
 // Whether a fetch, if it's under way, has added a write to those that it missed.
-spec fn has_taken_in(
-  query: Query,
-  write: Write,
-  facts: Facts?,
-  earlier: Flight?,
-  later: Flight?,
-) -> Bool {
+spec fn has_taken_in(query: Query, facts: Facts, earlier: Flight?, later: Flight?) -> Bool {
   first = earlier else return later is none
   second = later else return false
   identical(second.held, first.held)
     and second.missed.is_spoiled == first.missed.is_spoiled
-    and (if first.missed.is_known(query) and says_enough_for_reply(query, filled(write, facts)) {
+    and (if first.missed.is_known(query) and says_enough_for_reply(query, facts.fullest()) {
       second.missed.is_known(query)
     })
-    and (if is_known_outside(query, write) or not may_affect(query, write) {
+    and (if is_known_outside(query, facts.given) or not may_affect(query, facts.given) {
       identical(first, second)
     })
     and every seen: Table, before: Table, after: Table {
-      if first.missed.leads(query, seen, before)
-          and is_filled_step(query, write, facts, before, after) {
+      if first.missed.leads(query, seen, before) and facts.are_step(query, before, after) {
         second.missed.leads(query, seen, after)
       }
     }
@@ -117,23 +111,12 @@ proof fn filling_says_no_less(write: Write, fuller: Write) {
 }
 
 // Nothing that the app could read from the lists is missing from a write that was filled in.
-proof fn hand_knows_no_more(
-  cache: Cache,
-  query: Query,
-  write: Write,
-  facts: Facts?,
-  by_hand: Write,
-) {
-  require cache.could_fill(write, by_hand), adds_to(filled(write, facts), write)
-  require match facts {
-    some(known) => every list: Query {
-      if list.table == write.table { known.have_values_of(list, cache.get(list)) }
+proof fn hand_knows_no_more(cache: Cache, query: Query, facts: Facts, by_hand: Write) {
+  require cache.could_fill(facts.given, by_hand)
+  require (facts.given.existed == true and gives_old_values(query, facts.given))
+    or every list: Query {
+      if list.table == facts.given.table { has_values_of(facts.fullest(), list, cache.get(list)) }
     }
-    none => gives_old_values(query, write)
-      and (write.existed == true or every list: Query {
-        if list.table == write.table { row_for(write.after.id, cache.get(list)) is none }
-      })
-  }
 
-  claim knows_as_much(query, filled(write, facts), by_hand)
+  claim knows_as_much(query, facts.fullest(), by_hand)
 }
