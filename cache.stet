@@ -6,13 +6,14 @@ part proofs/holding, proofs/reporting
 
 import ./answer { Answer, Outcome }
 import ./change {
-  Need, change_for, change_narrows, gives_old_values, knows_as_much, may_affect, need_of,
+  Need, change_for, change_narrows, could_change_if_wrong, gives_old_values, knows_as_much,
+  could_change_if_true, need_of,
 }
-import ./contradiction { is_at_odds, reaches }
+import ./contradiction { is_at_odds }
 import ./facts { Facts, are_right_lists, has_values_of }
 import ./meaning {
-  Table, adds_to, contradicts, could_change, gives_value, is_answer, is_known_outside, is_step,
-  row_for, says_enough, says_enough_for_reply, says_sum,
+  Table, contradicts, could_change, gives_value, is_answer, is_known_outside, is_step, row_for,
+  says_enough, says_enough_for_reply, says_sum, works_out,
 }
 import ./missed { Missed }
 import ./pending { Pending, PendingWrite }

@@ -2,14 +2,14 @@
 
 part proofs/narrowing
 
-import ./contradiction { reaches }
 import ./facts { Clues, Facts }
 import ./meaning {
   Table, could_change, is_in, is_known_outside, is_part_of, is_true_of, looks_same, is_plain_edit,
   tells_end, tells_start, leaves_alone,
 }
-import ./query { Condition, Query }
+import ./query { Query }
 import ./record { Record, id_field }
+import ./sides { ends_in, may_turn, was_in }
 import ./value { Value }
 import ./write { Write }
 
@@ -17,8 +17,8 @@ import ./write { Write }
 // known rules that move out, so the less is known, the more are true.
 pub data Moves { stays_out: Bool, enters: Bool, leaves: Bool, stays_in: Bool }
 
-pub spec fn Moves.allows(self, was_in: Bool, ends_in: Bool) -> Bool {
-  match (was_in, ends_in) {
+pub spec fn Moves.allows(self, before: Bool, after: Bool) -> Bool {
+  match (before, after) {
     (false, false) => @stays_out
     (false, true) => @enters
     (true, false) => @leaves
@@ -43,16 +43,16 @@ pub data Change {
 
 // Whether a change is a true account of how a record went from `before` to `after`.
 pub spec fn Change.describes(self, query: Query, before: Record?, after: Record?) -> Bool {
-  was_in = is_in(query, before)
-  @moves.allows(was_in, is_in(query, after))
-    and (if was_in { before?.id == @after.id })
+  starts_in = is_in(query, before)
+  @moves.allows(starts_in, is_in(query, after))
+    and (if starts_in { before?.id == @after.id })
     and (every field in @changed { query.fields.has(field) })
     and (every field: Text {
       @after.get(field) is none or field == id_field or query.fields.has(field)
     })
     and if is_in(query, after) and after is some(new) {
       is_part_of(@after, new)
-        and if was_in and before is some(was) {
+        and if starts_in and before is some(was) {
           every field in query.fields {
             @changed.has(field) or was.value(field) == new.value(field)
           }
@@ -108,7 +108,7 @@ pub fn Change.makes_no_difference(self) -> Bool {
 pub fn change_for(query: Query, facts: Facts) -> Change? {
   spec write = facts.given
   claim if is_known_outside(query, write) { result is none }
-  claim (result is not none) == may_affect(query, write)
+  claim (result is not none) == could_change_if_true(query, facts.summed())
   claim if result is some(change) { change.after.id == write.after.id }
   claim every before: Record?, after: Record? {
     if query.table == write.table
@@ -124,7 +124,7 @@ pub fn change_for(query: Query, facts: Facts) -> Change? {
   // Nothing that the write says is lost, nor any value that was filled in.
   claim if result is some(change) { change.knows_all_of(query, facts.fullest()) }
 
-  if not may_affect(query, facts.given) { return none }
+  if not could_change_if_true(query, facts.summed()) { return none }
   change_from(query, facts.fullest(), moves_for(query, facts.fullest(), facts.clues))
 }
 
@@ -133,20 +133,19 @@ pub fn change_for(query: Query, facts: Facts) -> Change? {
 // If it takes a sum to show that the record is :outside, that holds unless a list contradicts it.
 pub type Need = unreached | outside | nothing | old_values
 
-pub fn need_of(query: Query, write: Write) -> Need {
-  claim (result != :unreached) == could_change(query, write)
-  claim if result is :unreached | :outside { not may_affect(query, write) }
+pub fn need_of(query: Query, facts: Facts) -> Need {
+  claim (result != :unreached) == could_change(query, facts.given)
+  claim if result is :unreached | :outside { not could_change_if_true(query, facts.summed()) }
   claim if result != :old_values {
-    gives_old_values(query, write) or not may_affect(query, write)
+    gives_old_values(query, facts.given) or not could_change_if_true(query, facts.summed())
   }
 
-  if not reaches(query, write) { return :unreached }
-  no_clues = Clues()
-  if not (could_start_in(query, write, no_clues) or could_end_in(query, write, no_clues)) {
+  if not could_change_if_wrong(query, facts.given) { return :unreached }
+  if was_in(query, facts.summed()) == false and ends_in(query, facts.summed()) == false {
     return :outside
   }
 
-  if gives_old_values(query, write) or not may_affect(query, write) {
+  if gives_old_values(query, facts.given) or not could_change_if_true(query, facts.summed()) {
     :nothing
   } else {
     :old_values
@@ -160,7 +159,23 @@ pub fn gives_old_values(query: Query, write: Write) -> Bool {
       and query.conditions.all(each => write.before.get(each.field) is not none))
 }
 
-pub fn may_affect(query: Query, write: Write) -> Bool {
+// Whether a write could change a query, even if its old values or its sums are wrong. Pass it as it
+// was given. It couldn't if its record is outside on both sides, or if it keeps every field that
+// the query tests or uses.
+pub fn could_change_if_wrong(query: Query, write: Write) -> Bool {
+  claim result == could_change(query, write)
+
+  query.table == write.table
+    and not (was_in(query, write) == false and ends_in(query, write) == false)
+    and not (write.existed == true
+      and write.exists == true
+      and query.conditions.all(each => write.keeps(each.field))
+      and query.fields.all(field => write.keeps(field)))
+}
+
+// Whether a write could change a query if it's believed. Pass it with its sums done. This rules out
+// more, such as a vote that leaves its record on the same side of each condition.
+pub fn could_change_if_true(query: Query, write: Write) -> Bool {
   if query.table != write.table { return false }
   moves = moves_for(query, write, Clues())
   may_be_edited = moves.stays_in and query.fields.any(field => not write.keeps(field))
@@ -203,47 +218,14 @@ fn moves_for(query: Query, write: Write, clues: Clues) -> Moves {
   }
 
   conditions = query.conditions
-  starts_in = write.existed == true and conditions.all(each => held(each, write, clues) == true)
-  ends_in = write.exists == true and conditions.all(each => holds(each, write, clues) == true)
-
-  // If the old values put the record in a list that doesn't have it, they're believed, so that the
-  // list is discarded.
-  may_start_in = starts_in or (could_start_in(query, write, clues) and not clues.was_outside(query))
-  may_end_in = ends_in or could_end_in(query, write, clues)
+  start = was_in(query, write, clues)
+  end = ends_in(query, write, clues)
   Moves {
-    stays_out: not starts_in and not ends_in,
-    enters: may_end_in
+    stays_out: start != true and end != true,
+    enters: end != false
       and (write.existed != true or conditions.any(each => may_turn(each, write, clues, true))),
-    leaves: may_start_in
+    leaves: start != false
       and (write.exists != true or conditions.any(each => may_turn(each, write, clues, false))),
-    stays_in: may_start_in and may_end_in,
+    stays_in: start != false and end != false,
   }
-}
-
-fn could_start_in(query: Query, write: Write, clues: Clues) -> Bool {
-  write.existed != false and query.conditions.all(each => held(each, write, clues) != false)
-}
-
-fn could_end_in(query: Query, write: Write, clues: Clues) -> Bool {
-  write.exists != false and query.conditions.all(each => holds(each, write, clues) != false)
-}
-
-// Whether a condition held before the write, or none if that isn't known.
-fn held(condition: Condition, write: Write, clues: Clues) -> Bool? {
-  if write.before.get(condition.field) is some(value) { return condition.accepts(value) }
-  if clues.has_met(condition) { true } else { none }
-}
-
-// Whether a condition holds after the write, or none if that isn't known.
-fn holds(condition: Condition, write: Write, clues: Clues) -> Bool? {
-  if write.given_after(condition.field) is some(value) { return condition.accepts(value) }
-  if write.sum_for(condition.field) is some(sum) { return condition.accepts(sum) }
-  if clues.has_met(condition) and write.keeps(condition.field) { true } else { none }
-}
-
-// Whether the write may have turned a condition to `outcome`, from its opposite.
-fn may_turn(condition: Condition, write: Write, clues: Clues, outcome: Bool) -> Bool {
-  not write.keeps(condition.field)
-    and held(condition, write, clues) != outcome
-    and holds(condition, write, clues) != (not outcome)
 }

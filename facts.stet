@@ -1,20 +1,24 @@
 // Fills in a write with what the fresh lists show of how its record was before it.
 
 import ./answer { Answer }
-import ./meaning { Table, adds_to, is_in, is_list, is_step, is_true_of, meets, meets_all, row_for }
+import ./meaning {
+  Table, adds_to, is_in, is_list, is_step, is_summed, is_true_of, meets, meets_all, row_for,
+  works_out,
+}
 import ./query { Condition, Query }
 import ./record { Record }
 import ./value { Value }
 import ./write { Write }
 
-// All that's known of a write: what the app gave, and whatever the fresh lists add to that.
+// All that's known of a write, which comes in three stages: as it was `given`, `summed` and at its
+// `fullest`. A stage is only stored if it was worked out, so that a write isn't copied for nothing.
 pub type Facts {
   pub readonly given: read Write,
-  // This is none while it would be the same as `given`, so that a write isn't copied for nothing.
-  filled: Write? = none,
+  with_sums: Write?,
+  with_old_values: Write? = none,
   pub readonly clues: Clues = Clues {},
 }
-  claim adds_to(@fullest(), @given)
+  claim is_summed(@summed(), @given) and works_out(@fullest(), @given)
 
 // What the lists that have been read so far show: the write with their old values, and their clues.
 type Findings { write: Write, clues: Clues = Clues {} }
@@ -96,14 +100,19 @@ fn in_one_order(conditions: [Condition]) -> List<Condition> {
 
 // Returns what the write says by itself, with nothing filled in.
 pub fn Facts.new(write: Write) -> Facts {
-  claim identical(result.given, write) and identical(result.fullest(), write)
-  claim every before: Record? { result.clues.are_true_of(before) }
+  claim identical(result.given, write) and identical(result.fullest(), result.summed())
+  claim every before: Record?, after: Record? {
+    if is_true_of(write, before, after) { result.are_true_of(before, after) }
+  }
 
-  Facts { given: write }
+  Facts { given: write, with_sums: if write.has_sums_to_do() { write.with_sums() } else { none } }
 }
 
-// The write, as if the app had given each old value that was filled in.
-pub fn Facts.fullest(self) -> read Write { @filled else @given }
+// The write, with the sums done that its own old values allow.
+pub fn Facts.summed(self) -> read Write { @with_sums else @given }
+
+// The write, as if the app had given each old value that was filled in, and done all the sums.
+pub fn Facts.fullest(self) -> read Write { @with_old_values else @summed() }
 
 // Adds what the lists show. Nothing is added if two accounts of an old value differ. Call it before
 // the write has changed any result.
@@ -124,7 +133,7 @@ pub fn Facts.filled_in(take self, results: Map<Query, Answer>) -> Facts {
   // An inserted record has no old values, so a list that has it disagrees with the write.
   if @given.existed == false { return self }
   found = read_lists(@given, results) else return self
-  Facts { ..self, filled: found.write, clues: found.clues }
+  Facts { ..self, with_old_values: found.write.with_sums(), clues: found.clues }
 }
 
 // Returns none if two accounts of an old value differ.

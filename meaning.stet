@@ -92,10 +92,29 @@ spec fn given_sum(write: Write, field: Text) -> Value? {
 
 // Whether one write says just what another does, but perhaps more of how the record was before.
 pub spec fn adds_to(fuller: Write, write: Write) -> Bool {
+  differs_by_old_values(fuller, write) and identical(fuller.after, write.after)
+}
+
+// The same, but each sum that its old values allow is given as a new value too.
+pub spec fn works_out(fuller: Write, write: Write) -> Bool {
+  differs_by_old_values(fuller, write) and fuller.after.id == write.after.id and every field: Text {
+    fuller.after.get(field)
+      == (write.after.get(field) else says_sum(write, field, fuller.before.get(field)))
+  }
+}
+
+// Whether one write is another with its sums done, and nothing filled in.
+pub spec fn is_summed(summed: Write, write: Write) -> Bool {
+  works_out(summed, write)
+    and summed.existed == write.existed
+    and identical(summed.before, write.before)
+}
+
+// Whether, apart from their new values, one write only says more of how the record was before.
+spec fn differs_by_old_values(fuller: Write, write: Write) -> Bool {
   fuller.table == write.table
     and (fuller.existed == write.existed or (write.existed is none and fuller.existed == true))
     and fuller.exists == write.exists
-    and identical(fuller.after, write.after)
     and identical(fuller.amounts, write.amounts)
     and fuller.also_changed == write.also_changed
     and every field: Text {

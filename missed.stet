@@ -6,7 +6,7 @@
 part proofs/catching_up
 
 import ./answer { Answer, Outcome }
-import ./change { Change, Moves, change_for, may_affect }
+import ./change { Change, Moves, change_for, could_change_if_true }
 import ./facts { Facts }
 import ./meaning { Table, is_answer, is_known_outside, looks_same, says_enough_for_reply }
 import ./query { Query }
@@ -80,7 +80,7 @@ pub fn Missed.new() -> Missed {
 }
 
 pub fn Missed.add(edit self, query: Query, facts: Facts) {
-  claim if is_known_outside(query, facts.given) or not may_affect(query, facts.given) {
+  claim if is_known_outside(query, facts.given) or not could_change_if_true(query, facts.summed()) {
     identical(self, old self)
   }
 
@@ -117,7 +117,7 @@ pub fn Missed.add(edit self, query: Query, facts: Facts) {
 // values by hand. The order only matters to a page, so for any other query each write takes its
 // turn.
 fn takes_turn(query: Query, facts: Facts) -> Bool {
-  query.limit is none or may_affect(query, facts.fullest())
+  query.limit is none or could_change_if_true(query, facts.fullest())
 }
 
 pub fn Missed.spoil(edit self) { self = Missed { is_spoiled: true } }

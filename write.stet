@@ -1,5 +1,6 @@
 // What the app knows of one write to one record.
 
+import ./meaning { is_summed, is_true_of }
 import ./record { Record, id_field }
 import ./value { ToValue, Value }
 
@@ -72,31 +73,51 @@ pub fn Write.rest_unchanged(take self, except: [Str] = []) -> Write {
   write
 }
 
-// Whether a field is known to have kept its value, if the record was there on both sides.
+// Whether a field is known to have kept its value, if the record was there on both sides. An amount
+// shows nothing, even one of 0, until `with_sums` has made it a new value.
 internal fn Write.keeps(self, field: Str) -> Bool {
-  @keeps_without_sums(field)
-    or (@sum_for(field) is some(sum) and @before.get(field) == sum and @after.get(field) is none)
-}
-
-// The same, but no amount shows that, even one of 0.
-internal fn Write.keeps_without_sums(self, field: Str) -> Bool {
   if @after.get(field) is some(value) { return @before.get(field) == value }
   not @amounts.has(field) and @also_changed is some(fields) and not fields.has(field)
 }
 
-// A field's value after the write, if that's known.
-internal fn Write.value_after(self, field: Str) -> Value? {
-  @given_after(field) else @sum_for(field)
+// A field's value after the write, if the write gives it, or keeps an old value that it gives.
+internal fn Write.value_after(self, field: Str) -> read Value? {
+  if @after.get(field) is some(value) { return value }
+  if @existed == true and @keeps(field) { @before.get(field) } else { none }
 }
 
-// The same, if it takes no sum. It's borrowed, for code that runs for every query.
-internal fn Write.given_after(self, field: Str) -> read Value? {
-  if @existed == true and @keeps(field) { @before.get(field) } else { @after.get(field) }
+// Returns the write as if the app had done each sum that its old values allow, and given that as
+// the new value. Nothing else adds an amount to a number.
+internal fn Write.with_sums(take self) -> Write {
+  claim is_summed(result, old self)
+  claim every before: Record?, after: Record? {
+    is_true_of(result, before, after) == is_true_of(old self, before, after)
+  }
+
+  var write = self
+  for field, _ in write.amounts {
+    invariant write.after.id == (old self).after.id
+    invariant every each: Text {
+      write.after.get(each)
+        == ((old self).after.get(each)
+          else if _rest.has(each) { none } else { (old self).sum_for(each) })
+    }
+
+    if write.sum_for(field) is some(sum) { write.after.put(field, sum) }
+  }
+
+  write
 }
 
-// A field's old number plus its amount. It's worked out when it's needed, so that an old value that
-// was filled in serves as well as one that the app gave.
-internal fn Write.sum_for(self, field: Str) -> Value? {
+internal fn Write.has_sums_to_do(self) -> Bool {
+  claim result or is_summed(self, self)
+
+  @amounts.any((field, _) => @sum_for(field) is not none)
+}
+
+// A field's old number plus its amount, unless the write gives its new value.
+fn Write.sum_for(self, field: Str) -> Value? {
+  if @after.get(field) is not none { return none }
   some(:exactly(amount)) = @amounts.get(field) else return none
   number = try @before.get(field)?.as_int()
   Value.of(try number.checked_add(amount))

@@ -97,16 +97,17 @@ pub fn Cache.report(edit self, write: Write) -> ignorable List<Notice> {
   }
 
   // Nobody can tell whether the write or the list is wrong, so neither is believed.
-  looks = @results.map((query, answer) => look_at(query, answer, write))
+  unfilled = Facts(write)
+  looks = @results.map((query, answer) => look_at(query, answer, unfilled))
   if any_list_contradicts(@results, looks, write) {
     proof contradiction_needs_an_error(self, write)
-    return @discard_where(query => reaches(query, write))
+    return @discard_where(query => could_change_if_wrong(query, write))
   }
 
   // Searching every list takes several times as long as the rest, so it's only done if it can help.
-  flight_needs = @flights.map((fetch, _) => need_of(fetch.query, write))
+  flight_needs = @flights.map((fetch, _) => need_of(fetch.query, unfilled))
   needs_facts = flight_needs.has(:old_values) or looks.any(look => look.need == :old_values)
-  facts = if needs_facts { Facts(write).filled_in(@results) } else { Facts(write) }
+  facts = if needs_facts { unfilled.filled_in(@results) } else { unfilled }
   proof filling_says_no_less(write, facts.fullest())
   prove every query: Query, before: Table, after: Table {
     if (old self).fills_truly(query, write, before) and is_step(query, write, before, after) {
@@ -116,11 +117,11 @@ pub fn Cache.report(edit self, write: Write) -> ignorable List<Notice> {
 
   prove every query: Query, by_hand: Write, before: Table, after: Table {
     if (old self).survives_by_hand(query, write, by_hand, before, after) {
-      not may_affect(query, write)
+      not could_change_if_true(query, facts.summed())
         or (@get(query) is some(answer) and not is_lost(answer, query, facts))
     }
   } by {
-    if may_affect(query, write) {
+    if could_change_if_true(query, facts.summed()) {
       prove facts.are_step(query, before, after)
       hand_knows_no_more(self, query, facts, by_hand)
     }
@@ -136,9 +137,12 @@ pub fn Cache.report(edit self, write: Write) -> ignorable List<Notice> {
 // long list is slow to search, so one search serves both to check the write and to patch the list.
 type Look { need: Need, place: Size? }
 
-fn look_at(query: Query, answer: Answer, write: Write) -> Look {
-  need = need_of(query, write)
-  Look { need, place: if need == :unreached { none } else { answer.place_of(write.after.id) } }
+fn look_at(query: Query, answer: Answer, facts: Facts) -> Look {
+  need = need_of(query, facts)
+  Look {
+    need,
+    place: if need == :unreached { none } else { answer.place_of(facts.given.after.id) },
+  }
 }
 
 fn any_list_contradicts(results: Map<Query, Answer>, looks: [Look], write: Write) -> Bool {
@@ -156,7 +160,7 @@ fn any_list_contradicts(results: Map<Query, Answer>, looks: [Look], write: Write
 fn add_to_flights(edit flights: Map<Fetch, Flight>, needs: [Need], facts: Facts) {
   proved require needs.size == flights.size
   proved require every at in 0..needs.size {
-    needs[at] == need_of(flights.key_at(at).query, facts.given)
+    needs[at] == need_of(flights.key_at(at).query, Facts(facts.given))
   }
 
   claim every fetch: Fetch {
@@ -248,7 +252,7 @@ fn follow(edit answer: Answer, query: Query, look: Look, facts: Facts) -> Outcom
     if is_answer(query, before, old answer)
         and facts.are_step(query, before, after)
         and is_step(query, other, before, after)
-        and knows_as_much(query, facts.fullest(), other)
+        and knows_as_much(query, facts.fullest(), Facts(other).summed())
         and survives_unfilled(old answer, query, other) {
       outcome != :discarded
     }

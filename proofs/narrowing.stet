@@ -23,10 +23,13 @@ proof fn moves_narrow(query: Query, write: Write, clues: Clues, other: Write) {
   claim moves_for(query, write, clues).narrows(moves_for(query, other, Clues()))
 }
 
-pub proof fn change_narrows(query: Query, facts: Facts, other: Write) {
+pub proof fn change_narrows(query: Query, facts: Facts, unfilled: Write) {
+  spec other = Facts(unfilled).summed()
+
   require knows_as_much(query, facts.fullest(), other)
+
   claim if change_for(query, facts) is some(change) {
-    match change_for(query, Facts(other)) {
+    match change_for(query, Facts(unfilled)) {
       some(vaguer) => change.narrows(vaguer)
       none => change.makes_no_difference()
     }

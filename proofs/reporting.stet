@@ -10,7 +10,7 @@ spec fn outcome_in(notices: [Notice], query: Query) -> Outcome {
 }
 
 spec fn is_look_at(look: Look, query: Query, answer: Answer, write: Write) -> Bool {
-  look.need == need_of(query, write)
+  look.need == need_of(query, Facts(write))
     and if look.need != :unreached { look.place == answer.place_of(write.after.id) }
 }
 
@@ -31,9 +31,10 @@ spec fn has_followed(
   first = earlier else return later is none and outcome == :kept
   second = later else return false
   (outcome == :patched or identical(first, second))
-    and (if is_known_outside(query, facts.given) or not may_affect(query, facts.given) {
-      outcome == :kept
-    })
+    and (if is_known_outside(query, facts.given)
+        or not could_change_if_true(query, facts.summed()) {
+          outcome == :kept
+        })
     and (if outcome == :discarded { is_lost(first, query, facts) })
     and every before: Table, after: Table {
       if is_answer(query, before, first) and facts.are_step(query, before, after) {
@@ -53,7 +54,7 @@ spec fn is_lost(answer: Answer, query: Query, facts: Facts) -> Bool {
     if is_answer(query, before, answer)
         and facts.are_step(query, before, after)
         and is_step(query, other, before, after)
-        and knows_as_much(query, facts.fullest(), other) {
+        and knows_as_much(query, facts.fullest(), Facts(other).summed()) {
       not survives_unfilled(answer, query, other)
     }
   }
@@ -68,9 +69,10 @@ spec fn has_taken_in(query: Query, facts: Facts, earlier: Flight?, later: Flight
     and (if first.missed.is_known(query) and says_enough_for_reply(query, facts.fullest()) {
       second.missed.is_known(query)
     })
-    and (if is_known_outside(query, facts.given) or not may_affect(query, facts.given) {
-      identical(first, second)
-    })
+    and (if is_known_outside(query, facts.given)
+        or not could_change_if_true(query, facts.summed()) {
+          identical(first, second)
+        })
     and every seen: Table, before: Table, after: Table {
       if first.missed.leads(query, seen, before) and facts.are_step(query, before, after) {
         second.missed.leads(query, seen, after)
@@ -100,7 +102,7 @@ proof fn contradiction_needs_an_error(cache: Cache, write: Write) {
 }
 
 proof fn filling_says_no_less(write: Write, fuller: Write) {
-  require adds_to(fuller, write)
+  require works_out(fuller, write)
   claim every query: Query, answer: Answer, now: Record? {
     if says_enough(query, answer, write, now) { says_enough(query, answer, fuller, now) }
   }
@@ -118,5 +120,5 @@ proof fn hand_knows_no_more(cache: Cache, query: Query, facts: Facts, by_hand: W
       if list.table == facts.given.table { has_values_of(facts.fullest(), list, cache.get(list)) }
     }
 
-  claim knows_as_much(query, facts.fullest(), by_hand)
+  claim knows_as_much(query, facts.fullest(), Facts(by_hand).summed())
 }
