@@ -1,4 +1,4 @@
-import ./change { change_for }
+import ./change { change_for, could_change_if_true }
 import ./facts { Facts }
 import ./write { Write }
 
@@ -22,8 +22,9 @@ fn setting(after: Record) -> Write {
 // Returns the answer after a write, or none if it was discarded.
 fn after_write(query: Query, answer: Answer, write: Write) -> Answer? {
   var next = answer
-  change = change_for(query, Facts(write)) else return next
-  outcome = next.apply(query, change)
+  facts = Facts(write)
+  if not could_change_if_true(query, facts.summed()) { return next }
+  outcome = next.apply(query, change_for(query, facts))
   if outcome == :discarded { return none }
   expect (outcome == :kept) == (next == answer)
   next

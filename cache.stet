@@ -1,13 +1,13 @@
 // The remembered results, and the fetches that are under way. Each of the cache's jobs has a file
 // in cache/.
 
-part cache/fetches, cache/holding, cache/reports, cache/discards, cache/terms
+part cache/fetches, cache/holding, cache/reports, cache/survey, cache/discards, cache/terms
 part proofs/holding, proofs/reporting
 
 import ./answer { Answer, Outcome }
 import ./change {
-  Need, change_for, change_narrows, could_change_if_wrong, gives_old_values, knows_as_much,
-  could_change_if_true, need_of,
+  change_for, change_narrows, could_change_if_wrong, gives_old_values, knows_as_much,
+  could_change_if_true, unfilled_change,
 }
 import ./contradiction { is_at_odds }
 import ./facts { Facts, are_right_lists, has_values_of }

@@ -2,10 +2,10 @@
 
 part proofs/narrowing
 
-import ./facts { Clues, Facts }
+import ./facts { Clues, Facts, no_clues }
 import ./meaning {
-  Table, could_change, is_in, is_known_outside, is_part_of, is_true_of, looks_same, is_plain_edit,
-  tells_end, tells_start, leaves_alone,
+  Table, could_change, is_in, is_known_outside, is_part_of, is_summed, is_true_of, looks_same,
+  is_plain_edit, tells_end, tells_start, leaves_alone,
 }
 import ./query { Query }
 import ./record { Record, id_field }
@@ -104,54 +104,27 @@ pub fn Change.makes_no_difference(self) -> Bool {
   not (@moves.enters or @moves.leaves) and (not @moves.stays_in or @changed.is_empty())
 }
 
-// Returns none if the write itself shows that it made no difference to the query.
-pub fn change_for(query: Query, facts: Facts) -> Change? {
-  spec write = facts.given
-  claim if is_known_outside(query, write) { result is none }
-  claim (result is not none) == could_change_if_true(query, facts.summed())
-  claim if result is some(change) { change.after.id == write.after.id }
+// What a write would do with nothing filled in. It's none if it couldn't change the query.
+pub spec fn unfilled_change(query: Query, write: Write) -> Change? {
+  facts = Facts(write)
+  if could_change_if_true(query, facts.summed()) { change_for(query, facts) } else { none }
+}
+
+// What a write to the query's table did to its record, going by all that's known.
+pub fn change_for(query: Query, facts: Facts) -> Change {
+  claim result.after.id == facts.given.after.id
   claim every before: Record?, after: Record? {
-    if query.table == write.table
-        and is_true_of(write, before, after)
-        and facts.are_true_of(before, after) {
-      match result {
-        some(change) => change.describes(query, before, after)
-        none => looks_same(query, before, after)
-      }
-    }
+    if facts.are_true_of(before, after) { result.describes(query, before, after) }
   }
 
   // Nothing that the write says is lost, nor any value that was filled in.
-  claim if result is some(change) { change.knows_all_of(query, facts.fullest()) }
+  claim result.knows_all_of(query, facts.fullest())
 
-  if not could_change_if_true(query, facts.summed()) { return none }
   change_from(query, facts.fullest(), moves_for(query, facts.fullest(), facts.clues))
 }
 
-// What a write, as the app gave it, leaves to be found out for a query. It needs :nothing if the
-// lists could add nothing that matters, and is :unreached if the write couldn't change the query.
-// If it takes a sum to show that the record is :outside, that holds unless a list contradicts it.
-pub type Need = unreached | outside | nothing | old_values
-
-pub fn need_of(query: Query, facts: Facts) -> Need {
-  claim (result != :unreached) == could_change(query, facts.given)
-  claim if result is :unreached | :outside { not could_change_if_true(query, facts.summed()) }
-  claim if result != :old_values {
-    gives_old_values(query, facts.given) or not could_change_if_true(query, facts.summed())
-  }
-
-  if not could_change_if_wrong(query, facts.given) { return :unreached }
-  if was_in(query, facts.summed()) == false and ends_in(query, facts.summed()) == false {
-    return :outside
-  }
-
-  if gives_old_values(query, facts.given) or not could_change_if_true(query, facts.summed()) {
-    :nothing
-  } else {
-    :old_values
-  }
-}
-
+// Whether a write gives all that the query tests or uses of how its record was, so that the lists
+// could add nothing.
 pub fn gives_old_values(query: Query, write: Write) -> Bool {
   write.existed == false
     or (write.existed == true
@@ -176,8 +149,20 @@ pub fn could_change_if_wrong(query: Query, write: Write) -> Bool {
 // Whether a write could change a query if it's believed. Pass it with its sums done. This rules out
 // more, such as a vote that leaves its record on the same side of each condition.
 pub fn could_change_if_true(query: Query, write: Write) -> Bool {
+  claim every given: Write {
+    if result and is_summed(write, given) {
+      could_change(query, given) and not is_known_outside(query, given)
+    }
+  }
+
+  claim every before: Record?, after: Record? {
+    if query.table == write.table and is_true_of(write, before, after) {
+      result or looks_same(query, before, after)
+    }
+  }
+
   if query.table != write.table { return false }
-  moves = moves_for(query, write, Clues())
+  moves = moves_for(query, write, no_clues)
   may_be_edited = moves.stays_in and query.fields.any(field => not write.keeps(field))
   moves.enters or moves.leaves or may_be_edited
 }

@@ -6,7 +6,9 @@ fn task(status: Str) -> Record { Record(1).having("status", status) }
 
 // Names the moves that the write leaves possible.
 fn possible(write: Write) -> Text {
-  change = change_for(urgent(), Facts(write)) else return "no change"
+  facts = Facts(write)
+  if not could_change_if_true(urgent(), facts.summed()) { return "no change" }
+  change = change_for(urgent(), facts)
   moves = [
     (change.moves.stays_out, "stays out"),
     (change.moves.enters, "enters"),
@@ -55,9 +57,9 @@ test "a value that was known before and is unchanged is known after" {
   before = task("done").having("title", "Old").having("rank", 5)
   reopen = Write.update("tasks", before, task("open")).rest_unchanged()
   expect possible(reopen) == "enters"
-  expect change_for(urgent(), Facts(reopen))?.after == Record(1).having("title", "Old")
+  expect change_for(urgent(), Facts(reopen)).after == Record(1).having("title", "Old")
 }
 
 test "a condition on the id is always known" {
-  expect change_for(Query("tasks").equal("id", 2), Facts(Write.unknown("tasks", 1))) is none
+  expect not could_change_if_true(Query("tasks").equal("id", 2), Write.unknown("tasks", 1))
 }

@@ -56,6 +56,13 @@ pub spec fn Facts.are_step(self, query: Query, before: Table, after: Table) -> B
     and if @given.table == query.table { @are_true_of(before.get(id), after.get(id)) }
 }
 
+// Whether nothing has been filled in.
+pub spec fn Facts.are_unfilled(self) -> Bool {
+  identical(@fullest(), @summed()) and every before: Record?, after: Record? {
+    if is_true_of(@given, before, after) { @are_true_of(before, after) }
+  }
+}
+
 // Whether a write has all the old values that a result shows.
 pub spec fn has_values_of(write: Write, query: Query, answer: Answer?) -> Bool {
   row = row_for(write.after.id, answer) else return true
@@ -77,7 +84,7 @@ pub spec fn are_right_lists(results: Map<Query, Answer>, name: Text, table: Tabl
   }
 }
 
-pub fn Clues.new() -> Clues { Clues {} }
+pub const no_clues: Clues = Clues {}
 
 pub fn Clues.has_met(self, condition: Condition) -> Bool { @met.has(condition) }
 
@@ -100,10 +107,7 @@ fn in_one_order(conditions: [Condition]) -> List<Condition> {
 
 // Returns what the write says by itself, with nothing filled in.
 pub fn Facts.new(write: Write) -> Facts {
-  claim identical(result.given, write) and identical(result.fullest(), result.summed())
-  claim every before: Record?, after: Record? {
-    if is_true_of(write, before, after) { result.are_true_of(before, after) }
-  }
+  claim identical(result.given, write) and result.are_unfilled()
 
   Facts { given: write, with_sums: if write.has_sums_to_do() { write.with_sums() } else { none } }
 }
@@ -114,12 +118,14 @@ pub fn Facts.summed(self) -> read Write { @with_sums else @given }
 // The write, as if the app had given each old value that was filled in, and done all the sums.
 pub fn Facts.fullest(self) -> read Write { @with_old_values else @summed() }
 
+pub fn Facts.were_filled_in(self) -> Bool { @with_old_values is not none }
+
 // Adds what the lists show. Nothing is added if two accounts of an old value differ. Call it before
 // the write has changed any result.
 pub fn Facts.filled_in(take self, results: Map<Query, Answer>) -> Facts {
   from self
   spec write = (old self).given
-  claim identical(result.given, write)
+  claim identical(result.given, write) and identical(result.summed(), (old self).summed())
   claim every before: Table, after: Record? {
     if are_right_lists(results, write.table, before)
         and is_true_of(write, before.get(write.after.id), after)

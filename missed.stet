@@ -8,7 +8,7 @@ part proofs/catching_up
 import ./answer { Answer, Outcome }
 import ./change { Change, Moves, change_for, could_change_if_true }
 import ./facts { Facts }
-import ./meaning { Table, is_answer, is_known_outside, looks_same, says_enough_for_reply }
+import ./meaning { Table, is_answer, looks_same, says_enough_for_reply }
 import ./query { Query }
 import ./record { Record }
 import ./value { Value }
@@ -79,11 +79,9 @@ pub fn Missed.new() -> Missed {
   Missed {}
 }
 
+// Takes in a write to the query's table. Leave out one that couldn't change the query.
 pub fn Missed.add(edit self, query: Query, facts: Facts) {
-  claim if is_known_outside(query, facts.given) or not could_change_if_true(query, facts.summed()) {
-    identical(self, old self)
-  }
-
+  proved require facts.given.table == query.table
   claim @is_spoiled == old @is_spoiled
   claim if (old self).is_known(query) and says_enough_for_reply(query, facts.fullest()) {
     @is_known(query)
@@ -99,7 +97,7 @@ pub fn Missed.add(edit self, query: Query, facts: Facts) {
 
   // A change is kept even if the facts show that it made no difference, since it may say where the
   // record ended up, which an earlier or a later write leaves unknown.
-  latest = change_for(query, facts) else return
+  latest = change_for(query, facts)
   turn = if takes_turn(query, facts) { @next_turn } else { last_turn }
   @next_turn += 1
 
@@ -117,7 +115,7 @@ pub fn Missed.add(edit self, query: Query, facts: Facts) {
 // values by hand. The order only matters to a page, so for any other query each write takes its
 // turn.
 fn takes_turn(query: Query, facts: Facts) -> Bool {
-  query.limit is none or could_change_if_true(query, facts.fullest())
+  query.limit is none or not facts.were_filled_in() or could_change_if_true(query, facts.fullest())
 }
 
 pub fn Missed.spoil(edit self) { self = Missed { is_spoiled: true } }

@@ -15,7 +15,11 @@ fn renaming(title: Str) -> Write {
 // Returns the reply once it has caught up with the writes, or none if it was discarded.
 fn caught_up(query: Query, reply: Answer, writes: [Write]) -> Answer? {
   var missed = Missed(), answer = reply
-  for write in writes { missed.add(query, Facts(write)) }
+  for write in writes {
+    facts = Facts(write)
+    if could_change_if_true(query, facts.summed()) { missed.add(query, facts) }
+  }
+
   if missed.catch_up(query, edit answer) == :discarded { none } else { answer }
 }
 

@@ -4,11 +4,11 @@
 // This only reads what it's passed. For sums to count, pass a write whose sums are done, and for
 // what the lists show, pass one that's filled in, with their clues.
 
-import ./facts { Clues }
+import ./facts { Clues, no_clues }
 import ./query { Condition, Query }
 import ./write { Write }
 
-pub fn was_in(query: Query, write: Write, clues: Clues = Clues()) -> Bool? {
+pub inline fn was_in(query: Query, write: Write, clues: Clues = no_clues) -> Bool? {
   by_values = all_hold(write.existed, query.conditions, each => held(each, write, clues))
 
   // If the old values put the record in a list that doesn't have it, they're believed, so that the
@@ -16,7 +16,7 @@ pub fn was_in(query: Query, write: Write, clues: Clues = Clues()) -> Bool? {
   if by_values is none and clues.was_outside(query) { false } else { by_values }
 }
 
-pub fn ends_in(query: Query, write: Write, clues: Clues = Clues()) -> Bool? {
+pub inline fn ends_in(query: Query, write: Write, clues: Clues = no_clues) -> Bool? {
   all_hold(write.exists, query.conditions, each => holds(each, write, clues))
 }
 
@@ -29,7 +29,11 @@ pub fn may_turn(condition: Condition, write: Write, clues: Clues, outcome: Bool)
 
 // Whether the record is there and every condition holds. One that fails settles it, even if others
 // are unknown.
-fn all_hold(is_there: Bool?, conditions: [Condition], verdict: fn(Condition) -> Bool?) -> Bool? {
+inline fn all_hold(
+  is_there: Bool?,
+  conditions: [Condition],
+  verdict: fn(Condition) -> Bool?,
+) -> Bool? {
   claim (result == true)
     == (is_there == true and every each in conditions { verdict(each) == true })
   claim (result == false)

@@ -96,94 +96,74 @@ pub fn Cache.report(edit self, write: Write) -> ignorable List<Notice> {
     }
   }
 
-  // Nobody can tell whether the write or the list is wrong, so neither is believed.
   unfilled = Facts(write)
-  looks = @results.map((query, answer) => look_at(query, answer, unfilled))
-  if any_list_contradicts(@results, looks, write) {
+  survey = @survey(unfilled) else {
+    // Nobody can tell whether the write or the list is wrong, so neither is believed.
     proof contradiction_needs_an_error(self, write)
     return @discard_where(query => could_change_if_wrong(query, write))
   }
 
-  // Searching every list takes several times as long as the rest, so it's only done if it can help.
-  flight_needs = @flights.map((fetch, _) => need_of(fetch.query, unfilled))
-  needs_facts = flight_needs.has(:old_values) or looks.any(look => look.need == :old_values)
-  facts = if needs_facts { unfilled.filled_in(@results) } else { unfilled }
-  proof filling_says_no_less(write, facts.fullest())
-  prove every query: Query, before: Table, after: Table {
-    if (old self).fills_truly(query, write, before) and is_step(query, write, before, after) {
-      facts.are_step(query, before, after)
-    }
-  }
-
-  prove every query: Query, by_hand: Write, before: Table, after: Table {
-    if (old self).survives_by_hand(query, write, by_hand, before, after) {
-      not could_change_if_true(query, facts.summed())
-        or (@get(query) is some(answer) and not is_lost(answer, query, facts))
-    }
-  } by {
-    if could_change_if_true(query, facts.summed()) {
-      prove facts.are_step(query, before, after)
-      hand_knows_no_more(self, query, facts, by_hand)
-    }
-  }
-
-  add_to_flights(edit @flights, flight_needs, facts)
-  notices = apply_to_results(edit @results, looks, facts)
+  facts = @fill_in(unfilled, survey)
+  add_to_flights(edit @flights, survey.fetches, facts)
+  notices = apply_to_results(edit @results, survey.results, facts)
   remove_discarded(edit @results, notices)
   notices
 }
 
-// What a write needs for one result, and where that lists its record, if the write reaches it. A
-// long list is slow to search, so one search serves both to check the write and to patch the list.
-type Look { need: Need, place: Size? }
+// Searching every list takes several times as long as the rest, so it's only done if it can help.
+fn Cache.fill_in(self, take unfilled: Facts, survey: Survey) -> Facts {
+  from unfilled
+  spec write = (old unfilled).given
+  proved require unfilled.are_unfilled(), @is_survey(survey, unfilled)
+  claim identical(result.given, write) and identical(result.summed(), (old unfilled).summed())
+  claim says_no_less(result.fullest(), write) by { filling_says_no_less(write, result.fullest()) }
 
-fn look_at(query: Query, answer: Answer, facts: Facts) -> Look {
-  need = need_of(query, facts)
-  Look {
-    need,
-    place: if need == :unreached { none } else { answer.place_of(facts.given.after.id) },
+  // If the lists are right, what's filled in is true.
+  claim every query: Query, before: Table, after: Table {
+    if @fills_truly(query, write, before) and is_step(query, write, before, after) {
+      result.are_step(query, before, after)
+    }
   }
+
+  // It's all that the app could have filled in by hand.
+  claim every query: Query, by_hand: Write, before: Table, after: Table {
+    if @survives_by_hand(query, write, by_hand, before, after)
+        and could_change_if_true(query, result.summed()) {
+      @get(query) is some(answer) and not is_lost(answer, query, result)
+    }
+  } by {
+    prove result.are_step(query, before, after)
+    hand_knows_no_more(self, query, result, by_hand)
+  }
+
+  if survey.lacks_old_values { unfilled.filled_in(@results) } else { unfilled }
 }
 
-fn any_list_contradicts(results: Map<Query, Answer>, looks: [Look], write: Write) -> Bool {
-  proved require are_looks_at(looks, results, write)
-  claim result == any list: Query { contradicts(list, results.get(list), write) }
-
-  for at, look in looks {
-    if look.need == :unreached { continue }
-    if is_at_odds(results.key_at(at), results.value_at(at), look.place, write) { return true }
-  }
-
-  false
-}
-
-fn add_to_flights(edit flights: Map<Fetch, Flight>, needs: [Need], facts: Facts) {
-  proved require needs.size == flights.size
-  proved require every at in 0..needs.size {
-    needs[at] == need_of(flights.key_at(at).query, Facts(facts.given))
-  }
-
+fn add_to_flights(edit flights: Map<Fetch, Flight>, positions: [Size], facts: Facts) {
+  proved require are_fetches_hit(positions, flights, flights.size, facts.summed())
   claim every fetch: Fetch {
     has_taken_in(fetch.query, facts, (old flights).get(fetch), flights.get(fetch))
   }
 
-  var at = 0
-  for fetch, edit flight in flights {
-    invariant every each: Fetch {
-      if _rest.has(each) {
-        identical(flights.get(each), (old flights).get(each))
+  for done, at in positions {
+    invariant flights.keys() == (old flights).keys()
+    invariant every i in 0..flights.size {
+      if positions[..done].has(i) {
+        has_taken_in(flights.key_at(i).query, facts, (old flights).value_at(i), flights.value_at(i))
       } else {
-        has_taken_in(each.query, facts, (old flights).get(each), flights.get(each))
+        identical(flights.value_at(i), (old flights).value_at(i))
       }
     }
 
-    if needs[at] is :nothing | :old_values { flight.missed.add(fetch.query, facts) }
-    at += 1
+    // It's taken out meanwhile, since editing it in place would copy its key.
+    var missed = replace(edit flights.value_at(at).missed, Missed())
+    missed.add(flights.key_at(at).query, facts)
+    flights.value_at(at).missed = missed
   }
 }
 
-fn apply_to_results(edit results: Map<Query, Answer>, looks: [Look], facts: Facts) -> List<Notice> {
-  proved require are_looks_at(looks, results, facts.given)
+fn apply_to_results(edit results: Map<Query, Answer>, hits: [Hit], facts: Facts) -> List<Notice> {
+  proved require are_hits(hits, results, results.size, facts.summed())
   claim every query: Query {
     has_followed(
       query,
@@ -198,71 +178,47 @@ fn apply_to_results(edit results: Map<Query, Answer>, looks: [Look], facts: Fact
     notice.outcome == outcome_in(result, notice.query) and notice.outcome != :kept
   }
 
-  var notices = List<Notice>(), at = 0
-  for query, edit answer in results {
+  var notices = List<Notice>()
+  for done, hit in hits {
+    invariant results.keys() == (old results).keys()
     invariant every notice in notices {
       notice.outcome == outcome_in(notices, notice.query) and notice.outcome != :kept
     }
 
-    invariant every each: Query {
-      if _rest.has(each) {
-        identical(results.get(each), (old results).get(each)) and outcome_in(notices, each) == :kept
-      } else {
+    invariant every i in 0..results.size {
+      outcome = outcome_in(notices, results.key_at(i))
+      if hits[..done].any(each => each.at == i) {
         has_followed(
-          each,
+          results.key_at(i),
           facts,
-          (old results).get(each),
-          results.get(each),
-          outcome_in(notices, each),
+          (old results).value_at(i),
+          results.value_at(i),
+          outcome,
         )
+      } else {
+        identical(results.value_at(i), (old results).value_at(i)) and outcome == :kept
       }
     }
 
-    outcome = follow(edit answer, query, looks[at], facts)
+    // It's taken out meanwhile, since editing it in place would copy its key.
+    var answer = replace(edit results.value_at(hit.at), :count(0))
+    query = results.key_at(hit.at)
+    outcome = follow(edit answer, hit.place, query, facts)
     if outcome != :kept { notices.push(Notice { query, outcome }) }
-    at += 1
+    results.value_at(hit.at) = answer
   }
 
   notices
 }
 
-fn follow(edit answer: Answer, query: Query, look: Look, facts: Facts) -> Outcome {
-  spec write = facts.given
-  proved require is_look_at(look, query, answer, write)
+fn follow(edit answer: Answer, place: Size?, query: Query, facts: Facts) -> Outcome {
+  proved require place == answer.place_of(facts.given.after.id)
+  proved require could_change_if_true(query, facts.summed())
   claim has_followed(query, facts, old answer, answer, result) by {
-    prove every before: Table, after: Table {
-      if is_answer(query, before, old answer) and facts.are_step(query, before, after) {
-        if result == :discarded {
-          not says_enough(query, old answer, facts.fullest(), after.get(write.after.id))
-        } else {
-          is_answer(query, after, answer)
-        }
-      }
-    } by {
-      if change_for(query, facts) is none {
-        meaning.answers_carry_over(query, before, after, answer)
-      }
-    }
+    filling_loses_nothing(old answer, query, facts)
   }
 
-  if look.need is :unreached | :outside { return :kept }
-  change = change_for(query, facts) else return :kept
-  outcome = answer.apply_at(look.place, query, change)
-  prove every other: Write, before: Table, after: Table {
-    if is_answer(query, before, old answer)
-        and facts.are_step(query, before, after)
-        and is_step(query, other, before, after)
-        and knows_as_much(query, facts.fullest(), Facts(other).summed())
-        and survives_unfilled(old answer, query, other) {
-      outcome != :discarded
-    }
-  } by {
-    change_narrows(query, facts, other)
-    prove change.leads(query, before, after)
-    prove (old answer).survives_less(query, change, change_for(query, Facts(other)), before, after)
-  }
-
-  outcome
+  answer.apply_at(place, query, change_for(query, facts))
 }
 
 fn remove_discarded(edit results: Map<Query, Answer>, notices: [Notice]) {

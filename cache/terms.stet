@@ -65,8 +65,9 @@ pub spec fn Cache.could_fill(self, write: Write, fuller: Write) -> Bool {
 
 // Whether a result stays fresh after a write when nothing is filled in.
 pub spec fn survives_unfilled(answer: Answer, query: Query, write: Write) -> Bool {
-  change_for(query, Facts(write)) returns _
-    and if change_for(query, Facts(write)) is some(change) { answer.survives(query, change) }
+  Facts(write) returns _
+    and change_for(query, Facts(write)) returns _
+    and if unfilled_change(query, write) is some(change) { answer.survives(query, change) }
 }
 
 // Whether the query's result would stay fresh if nothing were filled in, and the app gave `by_hand`

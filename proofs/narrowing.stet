@@ -20,19 +20,17 @@ spec fn knows_field(field: Text, write: Write, other: Write) -> Bool {
 
 proof fn moves_narrow(query: Query, write: Write, clues: Clues, other: Write) {
   require knows_as_much(query, write, other)
-  claim moves_for(query, write, clues).narrows(moves_for(query, other, Clues()))
+  claim moves_for(query, write, clues).narrows(moves_for(query, other, no_clues))
 }
 
 pub proof fn change_narrows(query: Query, facts: Facts, unfilled: Write) {
   spec other = Facts(unfilled).summed()
 
-  require knows_as_much(query, facts.fullest(), other)
+  require knows_as_much(query, facts.fullest(), other), query.table == unfilled.table
 
-  claim if change_for(query, facts) is some(change) {
-    match change_for(query, Facts(unfilled)) {
-      some(vaguer) => change.narrows(vaguer)
-      none => change.makes_no_difference()
-    }
+  claim match unfilled_change(query, unfilled) {
+    some(vaguer) => change_for(query, facts).narrows(vaguer)
+    none => change_for(query, facts).makes_no_difference()
   }
 
   whole = facts.fullest()

@@ -9,15 +9,49 @@ spec fn outcome_in(notices: [Notice], query: Query) -> Outcome {
   if notices.has(Notice { query, outcome: :patched }) { :patched } else { :kept }
 }
 
-spec fn is_look_at(look: Look, query: Query, answer: Answer, write: Write) -> Bool {
-  look.need == need_of(query, Facts(write))
-    and if look.need != :unreached { look.place == answer.place_of(write.after.id) }
+// Whether these are just the results, of the first `count`, that the write could change, in order.
+spec fn are_hits(hits: [Hit], results: Map<Query, Answer>, count: Int, write: Write) -> Bool {
+  count <= results.size
+    and (every hit in hits {
+      hit.at < count
+        and could_change_if_true(results.key_at(hit.at), write)
+        and hit.place == results.value_at(hit.at).place_of(write.after.id)
+    })
+    and (every at in 0..count {
+      if could_change_if_true(results.key_at(at), write) { hits.any(hit => hit.at == at) }
+    })
+    and every j in 0..hits.size {
+      every i in 0..j { hits[i].at < hits[j].at }
+    }
 }
 
-spec fn are_looks_at(looks: [Look], results: Map<Query, Answer>, write: Write) -> Bool {
-  looks.size == results.size and every at in 0..looks.size {
-    is_look_at(looks[at], results.key_at(at), results.value_at(at), write)
-  }
+// The same, for the positions of fetches.
+spec fn are_fetches_hit(
+  positions: [Size],
+  flights: Map<Fetch, Flight>,
+  count: Int,
+  write: Write,
+) -> Bool {
+  count <= flights.size
+    and (every at in positions {
+      at < count and could_change_if_true(flights.key_at(at).query, write)
+    })
+    and (every at in 0..count {
+      if could_change_if_true(flights.key_at(at).query, write) { positions.has(at) }
+    })
+    and every j in 0..positions.size {
+      every i in 0..j { positions[i] < positions[j] }
+    }
+}
+
+spec fn Cache.is_survey(self, survey: Survey, facts: Facts) -> Bool {
+  are_hits(survey.results, @results, @results.size, facts.summed())
+    and are_fetches_hit(survey.fetches, @flights, @flights.size, facts.summed())
+    and every query: Query {
+      if @results.has(query) and could_change_if_true(query, facts.summed()) {
+        survey.lacks_old_values or gives_old_values(query, facts.given)
+      }
+    }
 }
 
 // Whether a remembered result, if there was one, has been brought up to date with a write.
@@ -101,14 +135,30 @@ proof fn contradiction_needs_an_error(cache: Cache, write: Write) {
   }
 }
 
+// Whether one write says enough for a result or a reply wherever another does.
+spec fn says_no_less(fuller: Write, write: Write) -> Bool {
+  (every query: Query, answer: Answer, now: Record? {
+    if says_enough(query, answer, write, now) { says_enough(query, answer, fuller, now) }
+  })
+    and every query: Query {
+      if says_enough_for_reply(query, write) { says_enough_for_reply(query, fuller) }
+    }
+}
+
 proof fn filling_says_no_less(write: Write, fuller: Write) {
   require works_out(fuller, write)
-  claim every query: Query, answer: Answer, now: Record? {
-    if says_enough(query, answer, write, now) { says_enough(query, answer, fuller, now) }
-  }
+  claim says_no_less(fuller, write)
+}
 
-  claim every query: Query {
-    if says_enough_for_reply(query, write) { says_enough_for_reply(query, fuller) }
+// An answer that would survive a write which says less, with nothing filled in, survives this one.
+proof fn filling_loses_nothing(answer: Answer, query: Query, facts: Facts) {
+  require query.table == facts.given.table
+  claim if change_for(query, facts) returns change {
+    is_lost(answer, query, facts) or any other: Write, before: Table, after: Table {
+      is_answer(query, before, answer)
+        and change.leads(query, before, after)
+        and answer.survives_less(query, change, unfilled_change(query, other), before, after)
+    }
   }
 }
 
