@@ -6,8 +6,8 @@ part proofs/holding, proofs/reporting
 
 import ./answer { Answer, Outcome }
 import ./change {
-  change_for, change_narrows, could_change_if_wrong, gives_old_values, knows_as_much,
-  could_change_if_true, unfilled_change,
+  change_for, change_if_any, change_narrows, could_change_if_wrong, gives_old_values, knows_as_much,
+  could_change_if_true,
 }
 import ./contradiction { is_at_odds }
 import ./facts { Facts, are_right_lists, has_values_of }

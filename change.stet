@@ -104,9 +104,8 @@ pub fn Change.makes_no_difference(self) -> Bool {
   not (@moves.enters or @moves.leaves) and (not @moves.stays_in or @changed.is_empty())
 }
 
-// What a write would do with nothing filled in. It's none if it couldn't change the query.
-pub spec fn unfilled_change(query: Query, write: Write) -> Change? {
-  facts = Facts(write)
+// The change that a report applies, or none if it passes the query by.
+pub spec fn change_if_any(query: Query, facts: Facts) -> Change? {
   if could_change_if_true(query, facts.summed()) { change_for(query, facts) } else { none }
 }
 

@@ -58,9 +58,11 @@ pub spec fn Facts.are_step(self, query: Query, before: Table, after: Table) -> B
 
 // Whether nothing has been filled in.
 pub spec fn Facts.are_unfilled(self) -> Bool {
-  identical(@fullest(), @summed()) and every before: Record?, after: Record? {
-    if is_true_of(@given, before, after) { @are_true_of(before, after) }
-  }
+  identical(@fullest(), @summed())
+    and identical(@clues, no_clues)
+    and every before: Record?, after: Record? {
+      if is_true_of(@given, before, after) { @are_true_of(before, after) }
+    }
 }
 
 // Whether a write has all the old values that a result shows.

@@ -143,6 +143,8 @@ fn add_to_flights(edit flights: Map<Fetch, Flight>, positions: [Size], facts: Fa
   proved require are_fetches_hit(positions, flights, flights.size, facts.summed())
   claim every fetch: Fetch {
     has_taken_in(fetch.query, facts, (old flights).get(fetch), flights.get(fetch))
+  } by {
+    unhit_fetch_follows(fetch.query, facts, (old flights).get(fetch))
   }
 
   for done, at in positions {
@@ -172,6 +174,8 @@ fn apply_to_results(edit results: Map<Query, Answer>, hits: [Hit], facts: Facts)
       results.get(query),
       outcome_in(result, query),
     )
+  } by {
+    unhit_result_follows(query, facts, (old results).get(query))
   }
 
   claim every notice in result {
@@ -215,7 +219,20 @@ fn follow(edit answer: Answer, place: Size?, query: Query, facts: Facts) -> Outc
   proved require place == answer.place_of(facts.given.after.id)
   proved require could_change_if_true(query, facts.summed())
   claim has_followed(query, facts, old answer, answer, result) by {
-    filling_loses_nothing(old answer, query, facts)
+    prove every other: Facts, before: Table, after: Table {
+      if is_answer(query, before, old answer)
+          and facts.are_step(query, before, after)
+          and says_no_more(other, facts, query)
+          and is_step(query, other.given, before, after)
+          and stays_fresh(old answer, query, other) {
+        result != :discarded
+      }
+    } by {
+      change = change_for(query, facts)
+      change_narrows(query, facts, other)
+      prove change.leads(query, before, after)
+      prove (old answer).survives_less(query, change, change_if_any(query, other), before, after)
+    }
   }
 
   answer.apply_at(place, query, change_for(query, facts))

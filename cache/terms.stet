@@ -63,11 +63,10 @@ pub spec fn Cache.could_fill(self, write: Write, fuller: Write) -> Bool {
     }
 }
 
-// Whether a result stays fresh after a write when nothing is filled in.
-pub spec fn survives_unfilled(answer: Answer, query: Query, write: Write) -> Bool {
-  Facts(write) returns _
-    and change_for(query, Facts(write)) returns _
-    and if unfilled_change(query, write) is some(change) { answer.survives(query, change) }
+// Whether a result stays fresh after a write, going by these facts.
+pub spec fn stays_fresh(answer: Answer, query: Query, facts: Facts) -> Bool {
+  change_for(query, facts) returns _
+    and if change_if_any(query, facts) is some(change) { answer.survives(query, change) }
 }
 
 // Whether the query's result would stay fresh if nothing were filled in, and the app gave `by_hand`
@@ -86,7 +85,8 @@ pub spec fn Cache.survives_by_hand(
     and @could_fill(write, by_hand)
     and is_step(query, by_hand, before, after)
     and @get(query) is some(answer)
-    and survives_unfilled(answer, query, by_hand)
+    and Facts(by_hand) returns _
+    and stays_fresh(answer, query, Facts(by_hand))
 }
 
 // Whether a fetch is ready for a reply that was read from `seen`, when the table has become `now`.

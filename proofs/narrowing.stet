@@ -23,17 +23,18 @@ proof fn moves_narrow(query: Query, write: Write, clues: Clues, other: Write) {
   claim moves_for(query, write, clues).narrows(moves_for(query, other, no_clues))
 }
 
-pub proof fn change_narrows(query: Query, facts: Facts, unfilled: Write) {
-  spec other = Facts(unfilled).summed()
+pub proof fn change_narrows(query: Query, facts: Facts, unfilled: Facts) {
+  spec whole = facts.fullest()
+  spec other = unfilled.summed()
 
-  require knows_as_much(query, facts.fullest(), other), query.table == unfilled.table
+  require unfilled.are_unfilled(), knows_as_much(query, whole, other), query.table == other.table
 
-  claim match unfilled_change(query, unfilled) {
-    some(vaguer) => change_for(query, facts).narrows(vaguer)
-    none => change_for(query, facts).makes_no_difference()
+  claim if could_change_if_true(query, other) {
+    change_for(query, facts).narrows(change_for(query, unfilled))
+  } else {
+    change_for(query, facts).makes_no_difference()
   }
 
-  whole = facts.fullest()
   moves_narrow(query, whole, facts.clues, other)
   prove whole.after.id == other.after.id
   prove every field in query.fields {

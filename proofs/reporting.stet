@@ -84,14 +84,19 @@ spec fn has_followed(
 // Whether no true write that says as much or less would leave the answer fresh, taken as it is.
 spec fn is_lost(answer: Answer, query: Query, facts: Facts) -> Bool {
   opaque
-  every other: Write, before: Table, after: Table {
+  every other: Facts, before: Table, after: Table {
     if is_answer(query, before, answer)
         and facts.are_step(query, before, after)
-        and is_step(query, other, before, after)
-        and knows_as_much(query, facts.fullest(), Facts(other).summed()) {
-      not survives_unfilled(answer, query, other)
+        and says_no_more(other, facts, query)
+        and is_step(query, other.given, before, after) {
+      not stays_fresh(answer, query, other)
     }
   }
+}
+
+// Whether one write has nothing filled in, and knows no more than another that may have.
+spec fn says_no_more(other: Facts, facts: Facts, query: Query) -> Bool {
+  other.are_unfilled() and knows_as_much(query, facts.fullest(), other.summed())
 }
 
 // Whether a fetch, if it's under way, has added a write to those that it missed.
@@ -150,14 +155,35 @@ proof fn filling_says_no_less(write: Write, fuller: Write) {
   claim says_no_less(fuller, write)
 }
 
-// An answer that would survive a write which says less, with nothing filled in, survives this one.
-proof fn filling_loses_nothing(answer: Answer, query: Query, facts: Facts) {
-  require query.table == facts.given.table
-  claim if change_for(query, facts) returns change {
-    is_lost(answer, query, facts) or any other: Write, before: Table, after: Table {
-      is_answer(query, before, answer)
-        and change.leads(query, before, after)
-        and answer.survives_less(query, change, unfilled_change(query, other), before, after)
+// A result that the survey passed by has followed the write by staying as it was.
+proof fn unhit_result_follows(query: Query, facts: Facts, answer: Answer?) {
+  claim could_change_if_true(query, facts.summed())
+    or has_followed(query, facts, answer, answer, :kept)
+
+  if not could_change_if_true(query, facts.summed()) and answer is some(fresh) {
+    prove every before: Table, after: Table {
+      if is_answer(query, before, fresh) and facts.are_step(query, before, after) {
+        is_answer(query, after, fresh)
+      }
+    } by {
+      unhit_query_sees_nothing(query, facts)
+      meaning.answers_carry_over(query, before, after, fresh)
+    }
+  }
+}
+
+// Likewise, such a fetch has nothing to take in.
+proof fn unhit_fetch_follows(query: Query, facts: Facts, flight: Flight?) {
+  claim could_change_if_true(query, facts.summed()) or has_taken_in(query, facts, flight, flight)
+
+  if not could_change_if_true(query, facts.summed()) { unhit_query_sees_nothing(query, facts) }
+}
+
+proof fn unhit_query_sees_nothing(query: Query, facts: Facts) {
+  require not could_change_if_true(query, facts.summed())
+  claim every before: Table, after: Table, id: Value {
+    if is_step(query, facts.given, before, after) {
+      meaning.looks_same(query, before.get(id), after.get(id))
     }
   }
 }
