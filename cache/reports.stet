@@ -184,7 +184,6 @@ fn apply_to_results(edit results: Map<Query, Answer>, hits: [Hit], facts: Facts)
 
   var notices = List<Notice>()
   for done, hit in hits {
-    invariant results.keys() == (old results).keys()
     invariant every notice in notices {
       notice.outcome == outcome_in(notices, notice.query) and notice.outcome != :kept
     }

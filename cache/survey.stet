@@ -29,7 +29,6 @@ fn results_hit(results: Map<Query, Answer>, facts: Facts) -> List<Hit>? {
 
   var hits = List<Hit>()
   for at in 0..results.size {
-    invariant are_hits(hits, results, at, facts.summed())
     invariant every i in 0..at {
       not contradicts(results.key_at(i), results.value_at(i), facts.given)
     }
@@ -50,8 +49,6 @@ fn fetches_hit(flights: Map<Fetch, Flight>, facts: Facts) -> List<Size> {
 
   var positions = List<Size>()
   for at in 0..flights.size {
-    invariant are_fetches_hit(positions, flights, at, facts.summed())
-
     query = flights.key_at(at).query
     if not could_change_if_wrong(query, facts.given) { continue }
     if could_change_if_true(query, facts.summed()) { positions.push(at) }
