@@ -131,9 +131,9 @@ pub fn gives_old_values(query: Query, write: Write) -> Bool {
       and query.conditions.all(each => write.before.get(each.field) is not none))
 }
 
-// Whether a write could change a query, even if its old values or its sums are wrong. Pass it as it
-// was given. It couldn't if its record is outside on both sides, or if it keeps every field that
-// the query tests or uses.
+// Whether a write could change a query if it may be wrong, so that no sum can be trusted. Pass it
+// as it was given. This is README.md's "could change", which decides what a list can contradict,
+// and what's discarded if one does.
 pub fn could_change_if_wrong(query: Query, write: Write) -> Bool {
   claim result == could_change(query, write)
 
@@ -146,7 +146,8 @@ pub fn could_change_if_wrong(query: Query, write: Write) -> Bool {
 }
 
 // Whether a write could change a query if it's believed. Pass it with its sums done. This rules out
-// more, such as a vote that leaves its record on the same side of each condition.
+// more, such as a vote that leaves its record on the same side of each condition, and decides what
+// gets patched.
 pub fn could_change_if_true(query: Query, write: Write) -> Bool {
   claim every given: Write {
     if result and is_summed(write, given) {

@@ -3,7 +3,8 @@
 
 part of cache
 
-// What a write could change if it's believed. Positions are in the cache's maps.
+// What a write could change if it's believed. Positions are in the cache's maps, and spoiled
+// fetches are left out.
 type Survey { results: List<Hit>, fetches: List<Size>, lacks_old_values: Bool }
 
 // A result's position, and that of the record's row in it. A long list is slow to search, so one
@@ -49,6 +50,9 @@ fn fetches_hit(flights: Map<Fetch, Flight>, facts: Facts) -> List<Size> {
 
   var positions = List<Size>()
   for at in 0..flights.size {
+    if flights.value_at(at).missed.is_spoiled { continue }
+
+    // The first test only saves time, since it's the quicker one.
     query = flights.key_at(at).query
     if not could_change_if_wrong(query, facts.given) { continue }
     if could_change_if_true(query, facts.summed()) { positions.push(at) }

@@ -25,7 +25,12 @@ spec fn are_hits(hits: [Hit], results: Map<Query, Answer>, count: Int, write: Wr
     }
 }
 
-// The same, for the positions of fetches.
+spec fn is_fetch_hit(query: Query, flight: Flight, write: Write) -> Bool {
+  not flight.missed.is_spoiled and could_change_if_true(query, write)
+}
+
+// Whether these are just the fetches, of the first `count`, that have to take in the write, in
+// order.
 spec fn are_fetches_hit(
   positions: [Size],
   flights: Map<Fetch, Flight>,
@@ -34,10 +39,10 @@ spec fn are_fetches_hit(
 ) -> Bool {
   count <= flights.size
     and (every at in positions {
-      at < count and could_change_if_true(flights.key_at(at).query, write)
+      at < count and is_fetch_hit(flights.key_at(at).query, flights.value_at(at), write)
     })
     and (every at in 0..count {
-      if could_change_if_true(flights.key_at(at).query, write) { positions.has(at) }
+      if is_fetch_hit(flights.key_at(at).query, flights.value_at(at), write) { positions.has(at) }
     })
     and every j in 0..positions.size {
       every i in 0..j { positions[i] < positions[j] }
@@ -174,7 +179,8 @@ proof fn unhit_result_follows(query: Query, facts: Facts, answer: Answer?) {
 
 // Likewise, such a fetch has nothing to take in.
 proof fn unhit_fetch_follows(query: Query, facts: Facts, flight: Flight?) {
-  claim could_change_if_true(query, facts.summed()) or has_taken_in(query, facts, flight, flight)
+  claim (flight is some(found) and is_fetch_hit(query, found, facts.summed()))
+    or has_taken_in(query, facts, flight, flight)
 
   if not could_change_if_true(query, facts.summed()) { unhit_query_sees_nothing(query, facts) }
 }
