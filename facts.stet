@@ -88,9 +88,11 @@ pub spec fn are_right_lists(results: Map<Query, Answer>, name: Text, table: Tabl
 
 pub const no_clues: Clues = Clues {}
 
-pub fn Clues.has_met(self, condition: Condition) -> Bool { @met.has(condition) }
+pub inline fn Clues.has_met(self, condition: Condition) -> Bool {
+  not @met.is_empty() and @met.has(condition)
+}
 
-pub fn Clues.was_outside(self, query: Query) -> Bool {
+pub inline fn Clues.was_outside(self, query: Query) -> Bool {
   claim every before: Record? {
     if result and @are_true_of(before) { not is_in(query, before) }
   }
@@ -108,7 +110,7 @@ fn in_one_order(conditions: [Condition]) -> List<Condition> {
 }
 
 // Returns what the write says by itself, with nothing filled in.
-pub fn Facts.new(write: Write) -> Facts {
+pub inline fn Facts.new(write: Write) -> Facts {
   claim identical(result.given, write) and result.are_unfilled()
 
   Facts { given: write, with_sums: if write.has_sums_to_do() { write.with_sums() } else { none } }

@@ -52,12 +52,12 @@ inline fn all_hold(
   so_far
 }
 
-fn held(condition: Condition, write: Write, clues: Clues) -> Bool? {
+inline fn held(condition: Condition, write: Write, clues: Clues) -> Bool? {
   if write.before.get(condition.field) is some(value) { return condition.accepts(value) }
   if clues.has_met(condition) { true } else { none }
 }
 
-fn holds(condition: Condition, write: Write, clues: Clues) -> Bool? {
+inline fn holds(condition: Condition, write: Write, clues: Clues) -> Bool? {
   if write.value_after(condition.field) is some(value) { return condition.accepts(value) }
   if clues.has_met(condition) and write.keeps(condition.field) { true } else { none }
 }
