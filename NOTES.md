@@ -19,19 +19,22 @@ None.
    old number that one of them gives, is never guessed: it might match, and it might have changed.
 7. I'm told of every remembered result that a write patched or discarded.
 8. Nothing that was fetched before I discarded a table is fresh afterward.
-9. Once a discard or a contradicted write has spoiled a fetch, it takes no memory for writes, earlier
-   or later.
+9. Once a discard or a contradicted write has spoiled a fetch, it takes no memory for writes,
+   earlier or later.
 10. A held reply is let go as soon as the writes that it waits for have finished.
 
 ## Other rules
 - Two queries share a result only if they have the same conditions and fields, in the same order,
   and the same sort keys and limit. Sorting by a field adds it to the fields.
+- A list at its limit is discarded when a row leaves it or moves past its end.
 - A reply's rows have to give every field that the query uses or sorts by. Other fields are dropped.
+- An old value that's filled in is only taken to hold afterward if `rest_unchanged` covers its
+  field.
 - A write only leaves a field alone if `rest_unchanged` covers it, or it gives the same value before
   and after. So a contradicted write of 7 votes to 8 discards the count of those with at least 1.
 - A count contradicts no write, but is discarded by one that would take it below 0.
-- When a list shows that a record was outside the same conditions, a condition that's repeated counts
-  once.
+- When a list shows that a record was outside the same conditions, a condition that's repeated
+  counts once.
 - If old values that were filled in put a record in a list that doesn't have it, or out of one that
   does, the values are believed, and the list may be discarded.
 - A reply for a full page can depend on the order of the records that it missed. It's tried in the
@@ -39,15 +42,17 @@ None.
   in those that giving only some of them would make.
 - If the lists disagree about any of a record's old values, none of them shows its old number, so an
   amount only has a sum if the write gives that number.
-- A field's amounts are added up in the order that they were given, and then added to the old number.
-  Once their total hasn't fit in 64 bits, a later amount doesn't bring it back.
-- An amount of 0 is like any other: without the old number, the field has changed to an unknown value.
+- A field's amounts are added up in the order that they were given, and then added to the old
+  number. Once their total hasn't fit in 64 bits, a later amount doesn't bring it back.
+- An amount of 0 is like any other: without the old number, the field has changed to an unknown
+  value.
 - An amount still counts if its field is in the `except` of `rest_unchanged`.
-- A reply that's refused ends its fetch. Neither it nor a discarded one disturbs a fresh result.
+- A reply that's refused ends its fetch. One that's discarded doesn't disturb a fresh result.
 - A notice from `finish_write` is about a reply, so it can say :discarded while the query still has
   a fresh result.
 - `forget` doesn't cancel a query's fetches, so a later reply is remembered again.
-- A held reply waits only for its table's writes that were started before it came.
+- A Fetch or a PendingWrite that was given to a cache with another name is still good in its own.
 - Nothing is evicted: a result stays until it's discarded or forgotten.
-- 2 equals 2.0 but not "2". Every NaN is the same value, which is above infinity.
+- 2 equals 2.0, as an id too, and counts as a whole number. Every NaN is the same value, which is
+  above infinity.
 - Lists have no index by id. The owner prefers the time that searching them takes to its memory.
