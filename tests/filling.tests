@@ -324,6 +324,18 @@ test "a page's reply catches up whether or not a write that changed nothing is t
   expect cache.get(page) == :rows([row(2, "Dry", 5)])
 }
 
+test "a record that a page's reply missed takes its turn from the first write that changed it" {
+  var cache = holding([(open_by_due(), :rows([wash(), dry()]))])
+  page = open_by_due().first(1)
+  slow = cache.start_fetch(page)
+  for write in [becoming(wash()), becoming(dry()), becoming(dry().having("due", 5)), deleting(1)] {
+    cache.report(write)
+  }
+
+  expect cache.finish_fetch(slow, :rows([wash()])) == :patched
+  expect cache.get(page) == :rows([row(2, "Dry", 5)])
+}
+
 // This runs out of steps if a write's work grows with pairs of results.
 test "a write that only gives an id is filled in from 10,000 lists, each with its count" {
   var cache = Cache("1")
